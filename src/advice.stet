@@ -1,0 +1,69 @@
+// What farmers can ask of the advice line, and what each request does to the stored data.
+
+// Names a record, which is the unit of ordering. A request reads or changes exactly one record.
+pub type Key = notes(farmer: Text) | field(farmer: Text, name: Text)
+
+pub type Request =
+  | note(farmer: Text, text: Text)
+  | set(farmer: Text, field: Text, value: Text)
+  | read_notes(farmer: Text)
+  | read_field(farmer: Text, field: Text)
+  | change(farmer: Text, field: Text, from: Text?, to: Text)  // only if the field holds `from`
+
+pub type Answer = receipt | notes(List<Text>) | value(Text?) | changed | refused(found: Text?)
+
+// A request keeps its id when it's sent again, so that it's only applied once.
+pub type Id = Size
+pub data Operation { id: Id, request: Request }
+
+// An operation that may take the quick path.
+pub type Update = Operation where not it.request.reveals_data()
+
+// What one record holds. A record of notes leaves `value` unset, and a field has no notes.
+pub data Contents { notes: List<Text> = [], value: Text? = none }
+
+pub fn Request.key(self) -> Key {
+  match self {
+    :note(farmer, _) | :read_notes(farmer) => :notes(farmer)
+    :set(farmer, field, _) | :read_field(farmer, field) | :change(farmer, field, _, _) =>
+      :field(farmer, field)
+  }
+}
+
+// A conditional change counts, since even "changed" tells its sender what the field held.
+pub fn Request.reveals_data(self) -> Bool {
+  match self {
+    :note(_, _) | :set(_, _, _) => false
+    :read_notes(_) | :read_field(_, _) | :change(_, _, _, _) => true
+  }
+}
+
+pub fn Contents.answer(self, request: Request) -> Answer {
+  // Whatever is stored, an update gets a bare receipt, and nothing else does.
+  claim (result is :receipt) == not request.reveals_data()
+
+  match request {
+    :note(_, _) | :set(_, _, _) => :receipt
+    :read_notes(_) => :notes(@notes)
+    :read_field(_, _) => :value(@value)
+    :change(_, _, from, _) => if @value == from { :changed } else { :refused(@value) }
+  }
+}
+
+pub fn Contents.apply(edit self, request: Request) {
+  match request {
+    :note(_, text) => @notes.push(text)
+    :set(_, _, value) => @value = value
+    :change(_, _, from, to) => if @value == from { @value = to }
+    :read_notes(_) | :read_field(_, _) => {}
+  }
+}
+
+// The answer to `request` if it's ordered just after `earlier`, which are on the same record.
+pub fn answer_after(earlier: [Operation], request: Request) -> Answer {
+  if not request.reveals_data() { return :receipt }
+
+  var contents = Contents {}
+  for operation in earlier { contents.apply(operation.request) }
+  contents.answer(request)
+}
