@@ -1,0 +1,72 @@
+// How many replicas each step needs, and when their replies add up to a quick receipt.
+
+pub type ReplicaCount = u8 where it >= 1
+pub type ReplicaId = Size
+
+// Views are numbered from 0, and the replicas take turns to lead them.
+pub type View = Size
+
+// Where an update stands in one replica's list: the number of operations on its record that the
+// replica knew of when it arrived.
+pub type Place = Size
+
+pub data Cluster { size: ReplicaCount }
+
+pub fn Cluster.leader_of(self, view: View) -> ReplicaId { view % @size }
+
+// Enough replicas to commit an operation, or to replace the leader.
+pub fn Cluster.majority(self) -> Size {
+  claim 2 * result > @size
+
+  @size / 2 + 1
+}
+
+// How many replicas a quick receipt can do without.
+pub fn Cluster.spare(self) -> Size {
+  // However a majority is chosen, most of it took part in any quick receipt.
+  claim 2 * result < @majority()
+
+  (@majority() - 1) / 2
+}
+
+pub fn Cluster.large_quorum(self) -> Size { @size - @spare() }
+
+// A replica's word that it has stored an update.
+pub data Filing { view: View, place: Place }
+
+// Why an update's filings are enough for a quick receipt.
+pub type Grounds =
+  | same_place(count: Size, place: Place)  // a large quorum, with the leader, agrees on its place
+  | every_replica                          // the places differ, but no list lacks it
+
+// Why they aren't.
+pub type Shortfall = too_few(count: Size) | leader_silent | views_differ | places_differ
+
+pub type Verdict = quick(view: View, Grounds) | short(Shortfall)
+
+// `filings` has an entry for each replica, which is none until it has replied.
+//
+// The leader has to be among them, since it answers questions from its own list. Open question 2 in
+// NOTES.md says why a large quorum that disagrees on the place isn't enough.
+pub fn Cluster.judge(self, filings: [Filing?]) -> Verdict {
+  require filings.size == @size
+
+  var shortfall = Shortfall.leader_silent
+  for replica, reply in filings {
+    filing = reply else continue
+    if @leader_of(filing.view) != replica { continue }
+
+    agreeing = filings.count(other => other == filing)
+    if agreeing >= @large_quorum() {
+      return :quick(filing.view, :same_place(agreeing, filing.place))
+    }
+
+    in_view = filings.count(other => other?.view == filing.view)
+    if in_view == @size { return :quick(filing.view, :every_replica) }
+
+    shortfall = if in_view >= @large_quorum() { :places_differ } else { :views_differ }
+  }
+
+  replied = filings.count(reply => reply is not none)
+  :short(if replied < @large_quorum() { :too_few(replied) } else { shortfall })
+}
