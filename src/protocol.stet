@@ -1,0 +1,25 @@
+// The messages that replicas and senders exchange. Any of them may be lost, repeated or delayed.
+import ./advice { Answer, Id, Key, Operation, Update }
+import ./quorum { Filing, ReplicaId, View }
+
+pub type ToReplica =
+  | offer(Update)     // the quick path: store this without ordering it
+  | order(Operation)  // the slow path, which only the leader acts on
+  | peer(from: ReplicaId, view: View, PeerMessage)
+
+pub type PeerMessage =
+  | heartbeat
+  | alive  // a follower's reply to a heartbeat
+  | append(key: Key, position: Size, operations: List<Operation>)
+  | stored(log_sizes: List<(Key, Size)>)
+
+pub type ToSender = filed(by: ReplicaId, Filing) | answered(view: View, Answer)
+
+// Each operation has its own sender, whose address is the operation's id.
+pub type Packet = to_replica(ReplicaId, ToReplica) | to_sender(Id, ToSender)
+
+// A replica's account of what it decided, for the timeline. No rule depends on one.
+pub type Decision = | ordered(key: Key, cause: Id, earlier: List<Id>)
+
+// All that a replica does to the world in one step.
+pub data Outbox { packets: List<Packet> = [], decisions: List<Decision> = [] }

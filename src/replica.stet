@@ -1,0 +1,121 @@
+// The rules that each replica follows. It has no clock and no network: it's handed messages and
+// beats, and puts what it sends in an outbox.
+import ./advice { Key, Operation, Update, answer_after }
+import ./progress { Progress }
+import ./protocol { Outbox, PeerMessage, ToReplica }
+import ./quorum { Cluster, Filing, ReplicaId, View }
+import ./record { Record }
+
+type Role = following | leading(Progress)
+
+pub type Replica {
+  cluster: Cluster,
+  id: ReplicaId,
+  pub readonly view: View = 0,
+  pub readonly records: Map<Key, Record> = Map(),
+  role: Role,
+}
+
+pub fn Replica.new(cluster: Cluster, id: ReplicaId) -> Replica {
+  role: Role = if cluster.leader_of(0) == id { :leading(Progress(cluster, id)) } else { :following }
+  Replica { cluster, id, role }
+}
+
+pub fn Replica.receive(edit self, message: ToReplica, edit out: Outbox) {
+  match message {
+    :offer(update) => @file(update, edit out)
+    :order(operation) => @order(operation, edit out)
+    :peer(from, _, body) => @hear(from, body, edit out)
+  }
+}
+
+// To be called at a steady rate.
+pub fn Replica.beat(edit self, edit out: Outbox) {
+  if @role is :leading(_) { @broadcast(:heartbeat, edit out) }
+}
+
+fn Replica.hear(edit self, from: ReplicaId, message: PeerMessage, edit out: Outbox) {
+  match message {
+    :heartbeat => @send(from, :alive, edit out)
+    :alive => @resend_missing(from, edit out)
+    :append(key, position, operations) => @append(key, position, operations, edit out)
+    :stored(log_sizes) => for (key, size) in log_sizes { @confirm(from, key, size, edit out) }
+  }
+}
+
+fn Replica.send(self, to: ReplicaId, message: PeerMessage, edit out: Outbox) {
+  out.packets.push(:to_replica(to, :peer(@id, @view, message)))
+}
+
+fn Replica.broadcast(self, message: PeerMessage, edit out: Outbox) {
+  for to in 0..Int(@cluster.size) {
+    if to != @id { @send(to, message, edit out) }
+  }
+}
+
+// The quick path. The leader and its followers do the same, and say nothing to each other.
+fn Replica.file(edit self, update: Update, edit out: Outbox) {
+  place = @records.get_or_insert(update.request.key(), Record()).file(update)
+  out.packets.push(:to_sender(update.id, :filed(@id, Filing { view: @view, place })))
+}
+
+// The slow path. A read goes in the log too: that a majority then stores it shows that this replica
+// was still the leader after the read began.
+fn Replica.order(edit self, operation: Operation, edit out: Outbox) {
+  if @role is not :leading(_) { return }
+
+  key = operation.request.key()
+  edit record = @records.get_or_insert(key, Record())
+  old_size = record.log.size
+  position = record.order(operation)
+  added = copy record.log[old_size..]
+  if edit @role is :leading(progress) {
+    if not added.is_empty() { progress.grew(key, old_size) }
+    progress.wait_for(key, position)
+  }
+
+  if not added.is_empty() {
+    earlier = added[..added.size - 1].map(each => each.id)
+    out.decisions.push(:ordered(key, operation.id, earlier))
+    @broadcast(:append(key, old_size, added), edit out)
+  }
+
+  @answer_committed(key, edit out)
+}
+
+fn Replica.append(edit self, key: Key, position: Size, operations: [Operation], edit out: Outbox) {
+  edit record = @records.get_or_insert(key, Record())
+
+  // If an earlier message was lost, this one would leave a gap. The leader will send both again.
+  already_stored = record.log.size - position
+  if 0 <= already_stored < operations.size { record.extend(operations[already_stored..]) }
+
+  size = record.log.size
+  @send(@cluster.leader_of(@view), :stored([(key, size)]), edit out)
+}
+
+fn Replica.confirm(edit self, follower: ReplicaId, key: Key, stored: Size, edit out: Outbox) {
+  if edit @role is :leading(progress) {
+    progress.confirm(follower, key, stored, @records[key].log.size)
+  }
+
+  @answer_committed(key, edit out)
+}
+
+fn Replica.answer_committed(edit self, key: Key, edit out: Outbox) {
+  if edit @role is :leading(progress) {
+    log = @records[key].log
+    for position in progress.take_committed(key) {
+      operation = log[position]
+      answer = answer_after(log[..position], operation.request)
+      out.packets.push(:to_sender(operation.id, :answered(@view, answer)))
+    }
+  }
+}
+
+fn Replica.resend_missing(self, follower: ReplicaId, edit out: Outbox) {
+  :leading(progress) = @role else return
+  for key, stored in progress.lagging_logs(follower) {
+    @send(follower, :append(key, stored, copy @records[key].log[stored..]), edit out)
+  }
+}

@@ -1,0 +1,104 @@
+import ./advice { Answer, Id }
+import ./helpers { ids, note, notes_key, question }
+import ./protocol { ToSender }
+
+// Five replicas whose messages to each other arrive at once, unless either end is cut off.
+type Bench {
+  replicas: List<Replica>,
+  cut_off: List<ReplicaId> = [],
+  replies: List<(Id, ToSender)> = [],
+}
+
+fn Bench.new() -> Bench {
+  Bench { replicas: List.filled_by(5, id => Replica(Cluster { size: 5 }, id)) }
+}
+
+fn Bench.deliver(edit self, from: ReplicaId, out: Outbox) {
+  for packet in out.packets {
+    match packet {
+      :to_sender(id, reply) => @replies.push((id, reply))
+      :to_replica(to, message) => if not @cut_off.has(from) and not @cut_off.has(to) {
+        @tell([to], message)
+      }
+    }
+  }
+}
+
+fn Bench.tell(edit self, replicas: [ReplicaId], message: ToReplica) {
+  for id in replicas {
+    var out = Outbox {}
+    @replicas[id].receive(message, edit out)
+    @deliver(id, out)
+  }
+}
+
+fn Bench.beat(edit self, times: Int = 1) {
+  for _ in 0..times {
+    for id in 0..@replicas.size {
+      var out = Outbox {}
+      @replicas[id].beat(edit out)
+      @deliver(id, out)
+    }
+  }
+}
+
+fn Bench.answer(self, id: Id) -> Answer? {
+  for (to, reply) in @replies {
+    if to == id and reply is :answered(_, answer) { return answer }
+  }
+
+  none
+}
+
+fn Bench.log(self, replica: ReplicaId) -> List<Id> {
+  ids(@replicas[replica].records[notes_key()].log)
+}
+
+const everyone: List<ReplicaId> = [0, 1, 2, 3, 4]
+
+test "an offer is filed at once, and stays unordered" {
+  var bench = Bench()
+  bench.tell(everyone, :offer(note(1)))
+  bench.beat(50)
+  expect bench.replies
+    == everyone.map(id => (Id(1), ToSender.filed(id, Filing { view: 0, place: 0 })))
+  expect everyone.all(id => bench.log(id).is_empty())
+}
+
+test "a question orders its record in the leader's arrival order, and no other record" {
+  var bench = Bench()
+  other = Operation { id: 9, request: :note("bao", "frost") }
+  bench.tell(everyone, :offer(other))
+  bench.tell([0, 1], :offer(note(2)))
+  bench.tell(everyone, :offer(note(1)))
+  bench.tell(everyone, :order(question(3)))
+
+  expect bench.answer(3) == :notes(["note 2", "note 1"])
+  expect everyone.all(id => bench.log(id) == [2, 1, 3])
+  expect bench.replicas.all(replica => replica.records[:notes("bao")].arrivals.has(9))
+}
+
+test "nothing is answered until a majority stores it, and lost appends are sent again" {
+  var bench = Bench { ..Bench(), cut_off: [2, 3, 4] }
+  bench.tell([0], :order(note(1)))
+  bench.tell([0], :order(question(2)))
+  expect bench.replies.is_empty()
+
+  bench.cut_off = [3, 4]
+  bench.tell([0], :order(question(3)))
+  expect bench.log(2).is_empty()
+  expect bench.replies.is_empty()
+
+  bench.beat()
+  expect bench.answer(1) == :receipt
+  expect bench.answer(3) == :notes(["note 1"])
+}
+
+test "a repeated question gets its first answer again" {
+  var bench = Bench()
+  bench.tell([0], :order(question(1)))
+  bench.tell([0], :order(note(2)))
+  bench.replies.clear()
+  bench.tell([0], :order(question(1)))
+  expect bench.answer(1) == :notes([])
+}
