@@ -1,6 +1,7 @@
 // The messages that replicas and senders exchange. Any of them may be lost, repeated or delayed.
 import ./advice { Answer, Id, Key, Operation, Update }
 import ./quorum { Filing, ReplicaId, View }
+import ./record { Record }
 
 pub type ToReplica =
   | offer(Update)     // the quick path: store this without ordering it
@@ -12,6 +13,12 @@ pub type PeerMessage =
   | alive  // a follower's reply to a heartbeat
   | append(key: Key, position: Size, operations: List<Operation>)
   | stored(log_sizes: List<(Key, Size)>)
+  | complaint       // the leader has gone quiet
+  | report(Report)  // the reply to a heartbeat, until the view has started
+  | start(logs: Map<Key, List<Operation>>)
+
+// All that a replica stores, and the last view in which it stored any of it.
+pub data Report { active_view: View, records: Map<Key, Record> }
 
 pub type ToSender = filed(by: ReplicaId, Filing) | answered(view: View, Answer)
 
@@ -19,7 +26,10 @@ pub type ToSender = filed(by: ReplicaId, Filing) | answered(view: View, Answer)
 pub type Packet = to_replica(ReplicaId, ToReplica) | to_sender(Id, ToSender)
 
 // A replica's account of what it decided, for the timeline. No rule depends on one.
-pub type Decision = | ordered(key: Key, cause: Id, earlier: List<Id>)
+pub type Decision =
+  | ordered(key: Key, cause: Id, earlier: List<Id>)
+  | took_over(view: View, reporters: List<ReplicaId>)
+  | rebuilt(key: Key, lists: List<(ReplicaId, List<Id>)>, order: List<Id>)
 
 // All that a replica does to the world in one step.
 pub data Outbox { packets: List<Packet> = [], decisions: List<Decision> = [] }

@@ -1,19 +1,32 @@
 // The rules that each replica follows. It has no clock and no network: it's handed messages and
 // beats, and puts what it sends in an outbox.
+part view_change
+
 import ./advice { Key, Operation, Update, answer_after }
 import ./progress { Progress }
-import ./protocol { Outbox, PeerMessage, ToReplica }
+import ./protocol { Outbox, PeerMessage, Report, ToReplica }
 import ./quorum { Cluster, Filing, ReplicaId, View }
 import ./record { Record }
+import ./recovery
 
-type Role = following | leading(Progress)
+type Role =
+  | following
+  | leading(Progress)
+  | joining                                     // waiting for the view's leader to start it
+  | gathering(reports: Map<ReplicaId, Report>)  // the view's leader, before it can start
 
 pub type Replica {
   cluster: Cluster,
   id: ReplicaId,
+
+  // These three survive a crash.
   pub readonly view: View = 0,
+  pub readonly active_view: View = 0,  // the last view that it followed or led
   pub readonly records: Map<Key, Record> = Map(),
+
   role: Role,
+  quiet_beats: Size = 0,  // since it last heard from the leader
+  complainers: Set<ReplicaId> = Set(),
 }
 
 pub fn Replica.new(cluster: Cluster, id: ReplicaId) -> Replica {
@@ -25,21 +38,30 @@ pub fn Replica.receive(edit self, message: ToReplica, edit out: Outbox) {
   match message {
     :offer(update) => @file(update, edit out)
     :order(operation) => @order(operation, edit out)
-    :peer(from, _, body) => @hear(from, body, edit out)
+    :peer(from, view, body) => {
+      if view > @view { @enter_view(view, edit out) }
+      if view == @view { @hear(from, body, edit out) }
+    }
   }
 }
 
 // To be called at a steady rate.
 pub fn Replica.beat(edit self, edit out: Outbox) {
-  if @role is :leading(_) { @broadcast(:heartbeat, edit out) }
+  match @role {
+    :leading(_) | :gathering(_) => @broadcast(:heartbeat, edit out)
+    :following | :joining => @miss_leader(edit out)
+  }
 }
 
 fn Replica.hear(edit self, from: ReplicaId, message: PeerMessage, edit out: Outbox) {
   match message {
-    :heartbeat => @send(from, :alive, edit out)
+    :heartbeat => @answer_heartbeat(from, edit out)
     :alive => @resend_missing(from, edit out)
     :append(key, position, operations) => @append(key, position, operations, edit out)
     :stored(log_sizes) => for (key, size) in log_sizes { @confirm(from, key, size, edit out) }
+    :complaint => @count_complaint(from, edit out)
+    :report(report) => @collect_report(from, report, edit out)
+    :start(logs) => @follow(logs, edit out)
   }
 }
 
@@ -55,6 +77,9 @@ fn Replica.broadcast(self, message: PeerMessage, edit out: Outbox) {
 
 // The quick path. The leader and its followers do the same, and say nothing to each other.
 fn Replica.file(edit self, update: Update, edit out: Outbox) {
+  // The new leader may already have this replica's report, and would never learn of the update.
+  if @role is :joining | :gathering(_) { return }
+
   place = @records.get_or_insert(update.request.key(), Record()).file(update)
   out.packets.push(:to_sender(update.id, :filed(@id, Filing { view: @view, place })))
 }
@@ -84,6 +109,8 @@ fn Replica.order(edit self, operation: Operation, edit out: Outbox) {
 }
 
 fn Replica.append(edit self, key: Key, position: Size, operations: [Operation], edit out: Outbox) {
+  if @role is not :following { return }
+
   edit record = @records.get_or_insert(key, Record())
 
   // If an earlier message was lost, this one would leave a gap. The leader will send both again.

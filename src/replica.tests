@@ -50,6 +50,10 @@ fn Bench.answer(self, id: Id) -> Answer? {
   none
 }
 
+fn Bench.leaders(self) -> List<ReplicaId> {
+  @replicas.filter(replica => replica.role is :leading(_)).map(replica => replica.id)
+}
+
 fn Bench.log(self, replica: ReplicaId) -> List<Id> {
   ids(@replicas[replica].records[notes_key()].log)
 }
@@ -101,4 +105,71 @@ test "a repeated question gets its first answer again" {
   bench.replies.clear()
   bench.tell([0], :order(question(1)))
   expect bench.answer(1) == :notes([])
+}
+
+test "the next leader rebuilds an order that its own list contradicts" {
+  var bench = Bench()
+  bench.tell([0, 2, 3, 4], :offer(note(1)))
+  bench.tell(everyone, :offer(note(2)))
+  bench.tell([1], :offer(note(1)))
+  bench.cut_off = [0]
+  bench.beat(6)
+
+  expect bench.leaders() == [0, 1]
+  expect everyone[1..].all(id => bench.log(id) == [1, 2])
+  bench.tell(everyone, :order(question(3)))
+  expect bench.answer(3) == :notes(["note 1", "note 2"])
+}
+
+test "a replaced leader answers nothing, and gives up its log when it hears of the new view" {
+  var bench = Bench { ..Bench(), cut_off: [0] }
+  bench.beat(6)
+  bench.tell([1, 2, 3, 4], :offer(note(1)))
+  bench.tell([0], :order(question(2)))
+  bench.cut_off = []
+  bench.beat(2)
+
+  expect bench.answer(2) is none
+  expect bench.leaders() == [1]
+  expect bench.replicas[0].records[notes_key()].log.is_empty()
+}
+
+test "a minority can't unseat the leader" {
+  var bench = Bench { ..Bench(), cut_off: [3, 4] }
+  bench.beat(20)
+  bench.cut_off = []
+  bench.beat(2)
+  expect bench.replicas.all(replica => replica.view == 0)
+}
+
+test "if the next in turn is down too, the one after takes over" {
+  var bench = Bench { ..Bench(), cut_off: [0, 1] }
+  bench.tell([0, 1, 2, 3], :offer(note(1)))
+  bench.beat(12)
+  expect bench.replicas[2].active_view == 2
+  expect bench.log(2) == [1]
+}
+
+test "a replica files nothing between views" {
+  var bench = Bench { ..Bench(), cut_off: [2] }
+  bench.tell([2], :peer(1, 1, :heartbeat))
+  bench.tell([2], :offer(note(1)))
+  expect bench.replies.is_empty()
+}
+
+test "a repeated start doesn't wipe the arrival list" {
+  var bench = Bench { ..Bench(), cut_off: [0] }
+  bench.beat(6)
+  bench.tell([2], :offer(note(1)))
+  bench.tell([2], :peer(1, 1, :start(Map())))
+  expect bench.replicas[2].records[notes_key()].arrivals.has(1)
+}
+
+test "a leader that restarts hands over, and what it had acknowledged survives" {
+  var bench = Bench(), out = Outbox {}
+  bench.tell(everyone, :offer(note(1)))
+  bench.replicas[0].restart(edit out)
+  bench.beat(6)
+  expect bench.leaders() == [1]
+  expect everyone.all(id => bench.log(id) == [1])
 }

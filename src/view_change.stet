@@ -1,0 +1,109 @@
+// Replacing the leader. A majority complains, the next replica in turn gathers a majority's
+// reports and rebuilds every record from them, and the others take its logs in place of their own.
+part of replica
+
+const beats_before_complaint = 4
+
+// Forgets all that a crash loses. A leader has lost track of its followers, so it stands down.
+pub fn Replica.restart(edit self, edit out: Outbox) {
+  @trust_leader()
+  if @cluster.leader_of(@view) == @id { @enter_view(@view + 1, edit out) }
+}
+
+fn Replica.trust_leader(edit self) {
+  @quiet_beats = 0
+  @complainers.clear()
+}
+
+fn Replica.answer_heartbeat(edit self, leader: ReplicaId, edit out: Outbox) {
+  @trust_leader()
+  @send(leader, if @role is :joining { :report(@report()) } else { :alive }, edit out)
+}
+
+fn Replica.report(self) -> Report { Report { active_view: @active_view, records: @records } }
+
+fn Replica.miss_leader(edit self, edit out: Outbox) {
+  @quiet_beats += 1
+  if @quiet_beats < beats_before_complaint { return }
+
+  @broadcast(:complaint, edit out)
+  @count_complaint(@id, edit out)
+}
+
+// It takes a majority to move on, so that one replica that's cut off can't unseat a working leader.
+fn Replica.count_complaint(edit self, from: ReplicaId, edit out: Outbox) {
+  @complainers.add(from)
+  if @complainers.has(@id) and @complainers.size >= @cluster.majority() {
+    @enter_view(@view + 1, edit out)
+  }
+}
+
+// From here on, this replica stores nothing for an earlier view.
+fn Replica.enter_view(edit self, view: View, edit out: Outbox) {
+  @view = view
+  @trust_leader()
+  if @cluster.leader_of(view) != @id {
+    @role = :joining
+    return
+  }
+
+  @role = :gathering(Map())
+  @broadcast(:heartbeat, edit out)
+  @collect_report(@id, @report(), edit out)
+}
+
+fn Replica.collect_report(edit self, from: ReplicaId, report: Report, edit out: Outbox) {
+  if @role is :leading(_) {
+    @send(from, :start(@logs()), edit out)
+  } else if edit @role is :gathering(reports) {
+    reports[from] = report
+    if reports.size >= @cluster.majority() { @take_over(copy reports, edit out) }
+  }
+}
+
+fn Replica.take_over(edit self, reports: Map<ReplicaId, Report>, edit out: Outbox) {
+  reporters = reports.keys().sorted()
+  out.decisions.push(:took_over(@view, reporters))
+
+  // The latest view began with all that was acknowledged before it, so older reports add nothing.
+  latest = reports.map((_, report) => report.active_view).max() else panic("a majority reported")
+  current = reports.filter((_, report) => report.active_view == latest)
+  var keys = Set<Key>()
+  for _, report in current { keys.extend(report.records.keys()) }
+
+  var logs = Map<Key, List<Operation>>(), progress = Progress(@cluster, @id)
+  for key in keys {
+    copies = List.filled_by(@cluster.size, id => current.get(id)?.records.get(key) else Record())
+    logs[key] = recovery.rebuild(@cluster, copies)
+    progress.grew(key, 0)
+    if copies.any(record => not record.arrivals.is_empty()) {
+      lists = reporters.map(id => (id, copies[id].arrivals.keys()))
+      order =
+        logs[key].map(each => each.id).filter(id => copies.any(record => record.arrivals.has(id)))
+      out.decisions.push(:rebuilt(key, lists, order))
+    }
+  }
+
+  @start_view(logs, :leading(progress))
+  for id in reporters {
+    if id != @id { @send(id, :start(logs), edit out) }
+  }
+}
+
+fn Replica.follow(edit self, logs: Map<Key, List<Operation>>, edit out: Outbox) {
+  // A repeat must not wipe what has been filed since.
+  if @role is not :joining { return }
+
+  @start_view(logs, :following)
+  @send(@cluster.leader_of(@view), :stored(logs.map((key, log) => (key, log.size))), edit out)
+}
+
+fn Replica.start_view(edit self, logs: Map<Key, List<Operation>>, take role: Role) {
+  @records = Map.of_pairs(logs.map((key, log) => (key, Record(log))))
+  @active_view = @view
+  @role = role
+}
+
+fn Replica.logs(self) -> Map<Key, List<Operation>> {
+  Map.of_pairs(@records.map((key, record) => (key, record.log)))
+}
