@@ -1,0 +1,31 @@
+import ./helpers { note, question }
+import ./quorum { ReplicaId }
+
+const five = Cluster { size: 5 }
+
+fn filed(replica: ReplicaId) -> ToSender { :filed(replica, Filing { view: 0, place: 0 }) }
+
+test "an update has its receipt as soon as a large quorum has filed it" {
+  var sender = Sender(five, note(1))
+  expect sender.message() == :offer(note(1))
+  for replica in [3, 0, 3, 1] { expect sender.receive(filed(replica)) is none }
+  expect sender.receive(filed(4))
+    == Outcome { answer: :receipt, route: :quick(:same_place(4, 0)), view: 0 }
+}
+
+test "an update that times out goes to the leader, and remembers why" {
+  var sender = Sender(five, note(1))
+  for replica in 0..3 { _ = sender.receive(filed(replica)) }
+  sender.time_out()
+  expect sender.message() == :order(note(1))
+  expect sender.receive(filed(3)) is none
+  expect sender.receive(:answered(0, :receipt))?.route == :slow(:fell_back(:too_few(3)))
+}
+
+test "a question waits for the leader, whatever else it's told" {
+  var sender = Sender(five, question(1))
+  expect sender.message() == :order(question(1))
+  for replica in 0..5 { expect sender.receive(filed(replica)) is none }
+  expect sender.receive(:answered(2, :notes([])))
+    == Outcome { answer: :notes([]), route: :slow(:reveals_data), view: 2 }
+}
