@@ -1,0 +1,56 @@
+const five = Cluster { size: 5 }
+
+const every_action = """
+  0 note amina aphids on the beans
+  0 set amina crop maize
+  10 read amina notes
+  10 read amina crop
+  20 change amina crop maize beans
+  20 change amina town - Kisumu
+  30 crash r4
+  30 crash leader
+  40 restart r4
+  40 restart all
+  50 split r0 r1
+  50 heal
+  60 lag r2 40
+  60 jitter 3
+  60 loss 100
+  4294967295 repeat 0
+
+  """
+
+test "every action is written back as it was read" {
+  expect steps_text(parse(every_action, five)) == every_action
+}
+
+test "comments, blank lines and extra spaces are skipped" {
+  expect parse("# first\n\n  7  note amina  bed #2 \r\n8 change bao crop - rice", five) == [
+    Step { at: 7, action: :ask(:note("amina", "bed #2")) },
+    Step { at: 8, action: :ask(:change("bao", "crop", none, "rice")) },
+  ]
+}
+
+fn problem_with(line: Str) -> Problem? {
+  _ = parse("5 heal\n{line}", five) catch bad {
+    return if bad.number == 2 { bad.problem } else { none }
+  }
+
+  none
+}
+
+test problem_with {
+  "heal"                          => :bad_time
+  "-5 heal"                       => :bad_time
+  "4294967296 heal"               => :bad_time
+  "4 heal"                        => :out_of_order
+  "5"                             => :unknown_action
+  "5 note amina"                  => :unknown_action
+  "5 set amina crop sweet potato" => :unknown_action
+  "5 crash r5"                    => :unknown_replica
+  "5 split r0 1"                  => :unknown_replica
+  "5 lag r0 soon"                 => :bad_delay
+  "5 loss 101"                    => :bad_percent
+  "5 set amina notes none"        => :reserved_field
+  "5 change amina crop maize -"   => :reserved_value
+}
