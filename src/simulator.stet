@@ -1,0 +1,151 @@
+// Plays a scenario on replicas, senders and a network, in simulated time. The same scenario and
+// seed always give the same history.
+import ./advice { Id, Operation, Request }
+import ./history { Call, Entry, Event, Finish, History, Instant }
+import ./network { Network }
+import ./protocol { Outbox, Packet, ToSender }
+import ./quorum { Cluster, ReplicaId }
+import ./replica { Replica }
+import ./scenario { Action, Step }
+import ./sender { Sender }
+
+const beat_ms = 20
+const quick_timeout_ms = 30
+const retry_ms = 60
+
+// A run ends this long after the last step or answer.
+const quiet_ms = 5000
+
+type Task = perform(Action) | deliver(Packet) | beat | time_out(Id)
+
+// Tasks for the same millisecond run in the order that they were scheduled.
+data Scheduled { at: Int, sequence: Int, task: Task }
+
+fn is_sooner(a: Scheduled, b: Scheduled) -> Bool { (a.at, a.sequence) < (b.at, b.sequence) }
+
+type Simulation {
+  cluster: Cluster,
+  network: Network,
+  replicas: List<Replica>,
+  crashed: Set<ReplicaId> = Set(),
+  senders: Map<Id, Sender> = Map(),  // those that are still waiting
+  queue: Heap<Scheduled> = Heap(),
+  scheduled_count: Int = 0,
+  now: Int = 0,
+  ends_at: Int = quiet_ms,
+  history: History = History {},
+}
+
+pub fn run(cluster: Cluster, steps: [Step], seed: Int) -> History {
+  replicas = List.filled_by(cluster.size, id => Replica(cluster, id))
+  var simulation = Simulation { cluster, network: Network(seed), replicas }
+  for step in steps {
+    simulation.schedule(step.at, :perform(step.action))
+    simulation.keep_running_after(step.at)
+  }
+
+  simulation.schedule(0, :beat)
+  while simulation.queue.pop(is_sooner) is some(next) and next.at <= simulation.ends_at {
+    simulation.now = next.at
+    simulation.run_task(next.task)
+  }
+
+  simulation.finish()
+}
+
+fn Simulation.schedule(edit self, at: Int, take task: Task) {
+  @queue.push(Scheduled { at, sequence: @scheduled_count, task }, is_sooner)
+  @scheduled_count += 1
+}
+
+fn Simulation.keep_running_after(edit self, at: Int) { @ends_at = max(@ends_at, at + quiet_ms) }
+
+fn Simulation.log(edit self, take event: Event) -> ignorable Instant {
+  @history.timeline.push(Entry { at: @now, event })
+  @history.timeline.size - 1
+}
+
+fn Simulation.run_task(edit self, task: Task) {
+  match task {
+    :perform(action) => @perform(action)
+    :deliver(:to_replica(id, message)) =>
+      @step_replica(id, (replica, out) => replica.receive(message, edit out))
+    :deliver(:to_sender(id, reply)) => @reply(id, reply)
+    :beat => {
+      for id in 0..@replicas.size { @step_replica(id, (replica, out) => replica.beat(edit out)) }
+      @schedule(@now + beat_ms, :beat)
+    }
+    :time_out(id) => if edit @senders.get(id) is some(sender) {
+      sender.time_out()
+      @send_request(id, retry_ms)
+    }
+  }
+}
+
+fn Simulation.perform(edit self, action: Action) {
+  match action {
+    :ask(request) => @start_call(request)
+    :crash(id) => {
+      @log(:fault(action))
+      @crashed.add(id)
+    }
+    :crash_leader => @perform(:crash(@latest_leader()))
+    :restart(id) => if @crashed.swap_remove(id) {
+      @log(:fault(action))
+      @step_replica(id, (replica, out) => replica.restart(edit out))
+    }
+    :restart_all => for id in 0..@replicas.size { @perform(:restart(id)) }
+    :network(condition) => {
+      @log(:fault(action))
+      @network.set(condition)
+    }
+  }
+}
+
+// The leader of the latest view that has started, even if it has since crashed.
+fn Simulation.latest_leader(self) -> ReplicaId {
+  view = @replicas.map(replica => replica.active_view).max() else panic("there's a replica")
+  @cluster.leader_of(view)
+}
+
+fn Simulation.step_replica(edit self, id: ReplicaId, step: fn(edit Replica, edit Outbox)) {
+  if @crashed.has(id) { return }
+
+  var out = Outbox {}
+  step(edit @replicas[id], edit out)
+  for decision in take out.decisions { @log(:decided(id, decision)) }
+  for packet in out.packets { @transmit(packet) }
+}
+
+fn Simulation.transmit(edit self, packet: Packet) {
+  for delay in @network.delays(packet) { @schedule(@now + delay, :deliver(packet)) }
+}
+
+fn Simulation.start_call(edit self, request: Request) {
+  operation = Operation { id: @history.calls.size + 1, request }
+  sent = @log(:sent(operation.id))
+  @history.calls[operation.id] = Call { operation, sent }
+  @senders[operation.id] = Sender(@cluster, operation)
+  @send_request(operation.id, if request.reveals_data() { retry_ms } else { quick_timeout_ms })
+}
+
+fn Simulation.send_request(edit self, id: Id, timeout_ms: Int) {
+  message = @senders[id].message()
+  for to in 0..@replicas.size { @transmit(:to_replica(to, message)) }
+  @schedule(@now + timeout_ms, :time_out(id))
+}
+
+fn Simulation.reply(edit self, id: Id, reply: ToSender) {
+  edit sender = @senders.get(id) else return
+  outcome = sender.receive(reply) else return
+  @senders.swap_remove(id)
+  at = @log(:finished(id))
+  @history.calls[id].finish = Finish { at, outcome }
+  @keep_running_after(@now)
+}
+
+fn Simulation.finish(take self) -> History {
+  var unordered = List<Id>()
+  for _, record in @replicas[@latest_leader()].records { unordered.append(record.arrivals.keys()) }
+  History { ..@history, unordered: unordered.sorted() }
+}
