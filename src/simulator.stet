@@ -131,7 +131,7 @@ fn Simulation.start_call(edit self, request: Request) {
 
 fn Simulation.send_request(edit self, id: Id, timeout_ms: Int) {
   message = @senders[id].message()
-  for to in 0..@replicas.size { @transmit(:to_replica(to, message)) }
+  for to in 0..@replicas.size { @transmit(:to_replica(to, copy message)) }
   @schedule(@now + timeout_ms, :time_out(id))
 }
 

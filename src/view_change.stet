@@ -86,7 +86,7 @@ fn Replica.take_over(edit self, reports: Map<ReplicaId, Report>, edit out: Outbo
 
   @start_view(logs, :leading(progress))
   for id in reporters {
-    if id != @id { @send(id, :start(logs), edit out) }
+    if id != @id { @send(id, :start(copy logs), edit out) }
   }
 }
 

@@ -1,0 +1,17 @@
+5 replicas, led by r0. A quick receipt takes 4, and an ordering takes 3.
+
+     0 ms  ! lag r1 40
+     0 ms  #1 set amina crop maize
+    10 ms    #1 QUICK in 10 ms -> receipt (reveals nothing, and 4 of 5 replicas filed it at place 0)
+    20 ms  ! lag r1 0
+    20 ms  #2 set amina crop beans
+    30 ms    #2 QUICK in 10 ms -> receipt (reveals nothing, and 4 of 5 replicas filed it at place 1)
+    60 ms  ! crash r0
+   135 ms  r1 takes over for view 1, with reports from r1 r2 r3
+   135 ms    r1 rebuilds amina's crop from r1 [#2 #1], r2 [#1 #2], r3 [#1 #2] -> [#1 #2]
+   200 ms  #3 read amina crop
+   205 ms    r1 orders #3, with nothing unordered before it in amina's crop
+   220 ms    #3 SLOW in 20 ms -> "beans" (its answer reveals stored data)
+
+     2 QUICK  a large quorum agreed on its place  median 10 ms
+     1 SLOW   its answer reveals stored data      median 20 ms
