@@ -1,5 +1,6 @@
 // What happened in a simulated run.
 import ./advice { Id, Operation }
+import ./audit { Violation }
 import ./protocol { Decision }
 import ./quorum { ReplicaId }
 import ./scenario { Action }
@@ -19,4 +20,5 @@ pub data History {
   timeline: List<Entry> = [],
   calls: Map<Id, Call> = Map(),  // numbered from 1, in the order that they were sent
   unordered: List<Id> = [],      // what the last leader's arrival lists held at the end
+  violations: List<Violation> = [],
 }

@@ -37,7 +37,7 @@ fn play(options: Options, cluster: Cluster, steps: [Step]) -> u8 {
 
   Console.print("")
   print_lines(report.summary(history))
-  0
+  if history.violations.is_empty() { 0 } else { 1 }
 }
 
 // A scenario may come from someone else, so its words mustn't be able to control the terminal.

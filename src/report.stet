@@ -1,5 +1,6 @@
 // Tells the story of a run: which path each operation took and why, and what the leaders decided.
 import ./advice { Answer, Id, Key }
+import ./audit { Violation }
 import ./history { Call, Event, History }
 import ./protocol { Decision }
 import ./quorum { Cluster, ReplicaId }
@@ -143,5 +144,24 @@ pub fn summary(history: History) -> List<Text> {
     lines.push("Still unordered, since nobody asked: {ids_text(history.unordered)}")
   }
 
-  lines
+  lines + audit_lines(history)
+}
+
+fn audit_lines(history: History) -> List<Text> {
+  if not history.violations.is_empty() {
+    return history.violations.map(violation => "RULE BROKEN: {violation_text(violation)}")
+  }
+
+  recoveries = history.timeline.count(entry => entry.event is :decided(_, :took_over(_, _)))
+  ["Checked every answer and {recoveries.with_noun("recovery", "recoveries")}: no rule was broken."]
+}
+
+fn violation_text(violation: Violation) -> Text {
+  match violation {
+    :lost(id) => "#{id} was answered, and then lost"
+    :repeated(id) => "#{id} was ordered twice"
+    :reordered(first, later) => "#{first} was put after #{later}, which was sent after its answer"
+    :wrong_answer(id) => "#{id} got an answer that doesn't fit the final order"
+    :revealed_quickly(id) => "#{id} revealed stored data on the quick path"
+  }
 }

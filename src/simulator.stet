@@ -1,10 +1,11 @@
 // Plays a scenario on replicas, senders and a network, in simulated time. The same scenario and
 // seed always give the same history.
 import ./advice { Id, Operation, Request }
+import ./audit { Orders }
 import ./history { Call, Entry, Event, Finish, History, Instant }
 import ./network { Network }
 import ./protocol { Outbox, Packet, ToSender }
-import ./quorum { Cluster, ReplicaId }
+import ./quorum { Cluster, ReplicaId, View }
 import ./replica { Replica }
 import ./scenario { Action, Step }
 import ./sender { Sender }
@@ -51,6 +52,7 @@ pub fn run(cluster: Cluster, steps: [Step], seed: Int) -> History {
   }
 
   simulation.finish()
+  simulation.history
 }
 
 fn Simulation.schedule(edit self, at: Int, take task: Task) {
@@ -113,7 +115,11 @@ fn Simulation.step_replica(edit self, id: ReplicaId, step: fn(edit Replica, edit
 
   var out = Outbox {}
   step(edit @replicas[id], edit out)
-  for decision in take out.decisions { @log(:decided(id, decision)) }
+  for decision in take out.decisions {
+    if decision is :took_over(view, _) { @audit_orders(id, view - 1) }
+    @log(:decided(id, decision))
+  }
+
   for packet in out.packets { @transmit(packet) }
 }
 
@@ -144,8 +150,22 @@ fn Simulation.reply(edit self, id: Id, reply: ToSender) {
   @keep_running_after(@now)
 }
 
-fn Simulation.finish(take self) -> History {
-  var unordered = List<Id>()
-  for _, record in @replicas[@latest_leader()].records { unordered.append(record.arrivals.keys()) }
-  History { ..@history, unordered: unordered.sorted() }
+// Each record's log, and then its arrivals, in the order that this replica would give them.
+fn Simulation.orders(self, id: ReplicaId) -> Orders {
+  Map.of_pairs(@replicas[id].records.map((key, record) => {
+    (key, record.log.map(operation => operation.id) + record.arrivals.keys())
+  }))
+}
+
+fn Simulation.audit_orders(edit self, leader: ReplicaId, last_view: View) {
+  @history.violations.append(audit.check_orders(@history.calls, @orders(leader), last_view))
+}
+
+fn Simulation.finish(edit self) {
+  leader = @latest_leader()
+  for _, record in @replicas[leader].records { @history.unordered.append(record.arrivals.keys()) }
+  @history.unordered.sort()
+
+  @audit_orders(leader, @replicas[leader].active_view)
+  @history.violations.append(audit.check_answers(@history.calls, @orders(leader)))
 }

@@ -4,7 +4,9 @@ import ./sender { Route }
 
 fn play(script: Str, size: u8 = 5) -> History {
   cluster = Cluster { size }
-  run(cluster, scenario.parse(script, cluster), 1)
+  history = run(cluster, scenario.parse(script, cluster), 1)
+  expect history.violations == []
+  history
 }
 
 fn History.route(self, id: Id) -> Route? { @calls[id].finish?.outcome.route }

@@ -24,3 +24,4 @@
      2 SLOW   its answer reveals stored data      median 20 ms
      1 SLOW   too few replicas replied in time    median 50 ms
 Still unordered, since nobody asked: #3 #6
+Checked every answer and 0 recoveries: no rule was broken.

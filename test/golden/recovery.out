@@ -15,3 +15,4 @@
 
      2 QUICK  a large quorum agreed on its place  median 10 ms
      1 SLOW   its answer reveals stored data      median 20 ms
+Checked every answer and 1 recovery: no rule was broken.

@@ -1,0 +1,50 @@
+import ./advice { Answer, Operation }
+import ./helpers { note, notes_key, question }
+import ./history { Finish, Instant }
+import ./sender { Outcome, Route }
+
+fn call(operation: Operation, sent: Instant, at: Instant, answer: Answer = :receipt) -> Call {
+  route: Route = if answer is :receipt { :quick(:every_replica) } else { :slow(:reveals_data) }
+  Call { operation, sent, finish: Finish { at, outcome: Outcome { answer, route, view: 1 } } }
+}
+
+// Note 1 has its receipt before note 2 is sent. Note 3 overlaps both, and note 4 has no receipt.
+fn notes() -> Map<Id, Call> {
+  calls = [
+    call(note(1), 1, 2),
+    call(note(2), 3, 4),
+    call(note(3), 0, 5),
+    Call { operation: note(4), sent: 6 },
+  ]
+  Map.of(calls, call => (call.operation.id, call))
+}
+
+fn orders(order: List<Id>) -> Orders { Map.of_pairs([(notes_key(), order)]) }
+
+fn found_in(order: List<Id>) -> List<Violation> { check_orders(notes(), orders(order), 1) }
+
+test found_in {
+  [1, 2, 3]    => []
+  [3, 1, 2, 4] => []
+  [1, 3]       => [:lost(2)]
+  [2, 3, 1]    => [:reordered(1, 2)]
+  [1, 3, 4, 2] => [:reordered(2, 4)]
+  [1, 2, 3, 3] => [:repeated(3)]
+}
+
+test "a leader isn't held to receipts from a later view" {
+  expect check_orders(notes(), orders([2, 1]), 0) == []
+}
+
+test "a stale answer is found" {
+  var calls = notes()
+  calls[5] = call(question(5), 7, 8, :notes(["note 1", "note 2"]))
+  expect check_answers(calls, orders([1, 2, 5, 3])) == []
+  expect check_answers(calls, orders([1, 2, 3, 5])) == [:wrong_answer(5)]
+}
+
+test "a quick answer that reveals data is found" {
+  outcome = Outcome { answer: :notes([]), route: :quick(:every_replica), view: 0 }
+  quick_read = Call { operation: question(5), sent: 0, finish: Finish { at: 1, outcome } }
+  expect check_answers(Map.of_pairs([(Id(5), quick_read)]), orders([5])) == [:revealed_quickly(5)]
+}
