@@ -7,6 +7,7 @@ import ./quorum { Cluster, ReplicaCount }
 import ./report
 import ./scenario { BadLine, Step }
 import ./simulator
+import ./workload
 
 // Simulates a farmers' advice line whose replicas only order an update when someone asks about it.
 data Options {
@@ -16,9 +17,18 @@ data Options {
   command: Command,
 }
 
-type Command = run(file: cli.FileOrDash)  // play a scenario from a file, or from - for stdin
+type Command =
+  | run(file: cli.FileOrDash)  // play a scenario from a file, or from - for stdin
+  | random(Mix)                // play a random mix of updates, questions and failures
+
+data Mix {
+  operations: workload.Count = 40,  // how many updates and questions to send
+  failures: workload.Count = 2,     // how many crashes and network faults to add
+  print_scenario: Bool,             // print the mix as a scenario, and don't play it
+}
 
 Options is cli.Cli { command as "COMMAND" }
+Mix is cli.Cli
 
 type NotUtf8 {}
 
@@ -61,6 +71,13 @@ fn main() -> u8 {
       }
 
       play(options, cluster, steps)
+    }
+    :random(mix) => {
+      steps = workload.generate(cluster, mix.operations, mix.failures, options.seed)
+      if not mix.print_scenario { return play(options, cluster, steps) }
+
+      print_lines(steps.map(scenario.step_text))
+      0
     }
   }
 }

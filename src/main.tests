@@ -56,3 +56,15 @@ test "bad input is refused before anything runs" with scenarios {
     expect run_command("run in --replicas 0").exit_code == 2
   })
 }
+
+test "a random run repeats exactly, from its seed or from its printed scenario" with scenarios {
+  with_tool(() => {
+    played = run_command("random --seed 7")
+    expect played.exit_code == 0 and played.stdout.contains("#40 ")
+    expect run_command("random --seed 7") == played
+    expect run_command("random --seed 8") != played
+
+    printed = run_command("random --seed 7 --print-scenario").stdout
+    expect run_command("run - --seed 7", input: printed) == played
+  })
+}

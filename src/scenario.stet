@@ -98,9 +98,7 @@ fn parse_percent(word: Str) -> Percent {
 }
 
 // These write a scenario in the words that `parse` reads.
-pub fn steps_text(steps: [Step]) -> Text {
-  steps.map(step => "{step.at} {action_text(step.action)}\n").join("")
-}
+pub fn step_text(step: Step) -> Text { "{step.at} {action_text(step.action)}" }
 
 pub fn action_text(action: Action) -> Text {
   match action {

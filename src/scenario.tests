@@ -17,11 +17,10 @@ const every_action = """
   60 jitter 3
   60 loss 100
   4294967295 repeat 0
-
   """
 
 test "every action is written back as it was read" {
-  expect steps_text(parse(every_action, five)) == every_action
+  expect parse(every_action, five).map(step_text).join("\n") == every_action
 }
 
 test "comments, blank lines and extra spaces are skipped" {
