@@ -27,7 +27,7 @@ pub type Packet = to_replica(ReplicaId, ToReplica) | to_sender(Id, ToSender)
 
 // A replica's account of what it decided, for the timeline. No rule depends on one.
 pub type Decision =
-  | ordered(key: Key, cause: Id, earlier: List<Id>)
+  | ordered(key: Key, cause: Id, batch: List<Id>)
   | took_over(view: View, reporters: List<ReplicaId>)
   | rebuilt(key: Key, lists: List<(ReplicaId, List<Id>)>, order: List<Id>)
 

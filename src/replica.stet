@@ -4,7 +4,7 @@ part view_change
 
 import ./advice { Key, Operation, Update, answer_after }
 import ./progress { Progress }
-import ./protocol { Outbox, PeerMessage, Report, ToReplica }
+import ./protocol { Decision, Outbox, PeerMessage, Report, ToReplica }
 import ./quorum { Cluster, Filing, ReplicaId, View }
 import ./record { Record }
 import ./recovery
@@ -100,8 +100,7 @@ fn Replica.order(edit self, operation: Operation, edit out: Outbox) {
   }
 
   if not added.is_empty() {
-    earlier = added[..added.size - 1].map(each => each.id)
-    out.decisions.push(:ordered(key, operation.id, earlier))
+    out.decisions.push(:ordered(key, operation.id, added.map(each => each.id)))
     @broadcast(:append(key, old_size, added), edit out)
   }
 

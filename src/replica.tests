@@ -173,3 +173,14 @@ test "a leader that restarts hands over, and what it had acknowledged survives" 
   expect bench.leaders() == [1]
   expect everyone.all(id => bench.log(id) == [1])
 }
+
+test "the account of a rebuild leaves out what another replica had already ordered" {
+  var behind = Record()
+  for id in [1, 2] { _ = behind.file(note(id)) }
+  var ahead = Record([note(1)])
+  expect describe_rebuild(notes_key(), [0], [ahead], [note(1)]) is none
+
+  _ = ahead.file(note(2))
+  expect describe_rebuild(notes_key(), [0, 1], [behind, ahead], [note(1), note(2)])
+    == :rebuilt(notes_key(), [(0, [2]), (1, [2])], [2])
+}

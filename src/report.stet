@@ -76,11 +76,8 @@ fn reason_text(cluster: Cluster, route: Route) -> Text {
 
 fn decision_text(replica: ReplicaId, decision: Decision) -> Text {
   match decision {
-    :ordered(key, cause, earlier) => if earlier.is_empty() {
-      "  r{replica} orders #{cause}, with nothing unordered before it in {key_text(key)}"
-    } else {
-      "  r{replica} orders {ids_text(earlier)} in {key_text(key)}, because #{cause} comes next"
-    }
+    :ordered(key, cause, batch) =>
+      "  r{replica} orders {key_text(key)} for #{cause} -> [{ids_text(batch)}]"
     :took_over(view, reporters) =>
       "r{replica} takes over for view {view}, with reports from {replicas_text(reporters)}"
     :rebuilt(key, lists, order) => {
@@ -141,7 +138,7 @@ pub fn summary(history: History) -> List<Text> {
 
   if not unanswered.is_empty() { lines.push("Never answered: {ids_text(unanswered)}") }
   if not history.unordered.is_empty() {
-    lines.push("Still unordered, since nobody asked: {ids_text(history.unordered)}")
+    lines.push("Still unordered: {ids_text(history.unordered)}")
   }
 
   lines + audit_lines(history)

@@ -76,18 +76,29 @@ fn Replica.take_over(edit self, reports: Map<ReplicaId, Report>, edit out: Outbo
     copies = List.filled_by(@cluster.size, id => current.get(id)?.records.get(key) else Record())
     logs[key] = recovery.rebuild(@cluster, copies)
     progress.grew(key, 0)
-    if copies.any(record => not record.arrivals.is_empty()) {
-      lists = reporters.map(id => (id, copies[id].arrivals.keys()))
-      order =
-        logs[key].map(each => each.id).filter(id => copies.any(record => record.arrivals.has(id)))
-      out.decisions.push(:rebuilt(key, lists, order))
-    }
+    if describe_rebuild(key, reporters, copies, logs[key]) is some(how) { out.decisions.push(how) }
   }
 
   @start_view(logs, :leading(progress))
   for id in reporters {
     if id != @id { @send(id, :start(copy logs), edit out) }
   }
+}
+
+// Shows only the updates that weren't in any log, and is none if the lists held no such update.
+fn describe_rebuild(
+  key: Key,
+  reporters: [ReplicaId],
+  copies: [Record],
+  log: [Operation],
+) -> Decision? {
+  longest = try copies.max_by(record => record.log.size)
+  lists = reporters.map(replica => {
+    (replica, copies[replica].arrivals.keys().filter(id => longest.position(id) is none))
+  })
+
+  if lists.all(((_, list)) => list.is_empty()) { return none }
+  :rebuilt(key, lists, log[longest.log.size..].map(operation => operation.id))
 }
 
 fn Replica.follow(edit self, logs: Map<Key, List<Operation>>, edit out: Outbox) {

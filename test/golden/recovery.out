@@ -10,7 +10,7 @@
    135 ms  r1 takes over for view 1, with reports from r1 r2 r3
    135 ms    r1 rebuilds amina's crop from r1 [#2 #1], r2 [#1 #2], r3 [#1 #2] -> [#1 #2]
    200 ms  #3 read amina crop
-   205 ms    r1 orders #3, with nothing unordered before it in amina's crop
+   205 ms    r1 orders amina's crop for #3 -> [#3]
    220 ms    #3 SLOW in 20 ms -> "beans" (its answer reveals stored data)
 
      2 QUICK  a large quorum agreed on its place  median 10 ms
