@@ -184,3 +184,25 @@ test "the account of a rebuild leaves out what another replica had already order
   expect describe_rebuild(notes_key(), [0, 1], [behind, ahead], [note(1), note(2)])
     == :rebuilt(notes_key(), [(0, [2]), (1, [2])], [2])
 }
+
+test "an append that overtakes the start of its view isn't stored" {
+  var bench = Bench { ..Bench(), cut_off: [2] }
+  bench.tell([2], :peer(1, 1, :append(notes_key(), 0, [note(1)])))
+  expect bench.replicas[2].records.is_empty()
+}
+
+test "a new leader doesn't vouch for a recovered update until a majority stores it" {
+  var bench = Bench { ..Bench(), cut_off: [1] }
+  bench.tell([1, 2, 3], :offer(note(1)))
+  for id in [2, 3] {
+    bench.tell([1], :peer(id, 1, :report(bench.replicas[id].report())))
+  }
+
+  bench.tell([1], :order(note(1)))
+  expect bench.log(1) == [1]
+  expect bench.answer(1) is none
+
+  bench.cut_off = []
+  bench.beat(2)
+  expect bench.answer(1) == :receipt
+}
