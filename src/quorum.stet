@@ -44,12 +44,22 @@ pub type Shortfall = too_few(count: Size) | leader_silent | views_differ | place
 
 pub type Verdict = quick(view: View, Grounds) | short(Shortfall)
 
+// What a quick receipt in `view` rests on.
+pub spec fn is_backed(cluster: Cluster, filings: [Filing?], view: View, grounds: Grounds) -> Bool {
+  filings[cluster.leader_of(view)]?.view == view and match grounds {
+    :same_place(_, place) =>
+      filings.count(filing => filing == Filing { view, place }) >= cluster.large_quorum()
+    :every_replica => every filing in filings { filing?.view == view }
+  }
+}
+
 // `filings` has an entry for each replica, which is none until it has replied.
 //
 // The leader has to be among them, since it answers questions from its own list. Open question 2 in
 // NOTES.md says why a large quorum that disagrees on the place isn't enough.
 pub fn Cluster.judge(self, filings: [Filing?]) -> Verdict {
   require filings.size == @size
+  claim if result is :quick(view, grounds) { is_backed(self, filings, view, grounds) }
 
   var shortfall = Shortfall.leader_silent
   for replica, reply in filings {
