@@ -46,9 +46,9 @@ pub type Verdict = quick(view: View, Grounds) | short(Shortfall)
 
 // What a quick receipt in `view` rests on.
 pub spec fn is_backed(cluster: Cluster, filings: [Filing?], view: View, grounds: Grounds) -> Bool {
-  filings[cluster.leader_of(view)]?.view == view and match grounds {
-    :same_place(_, place) =>
-      filings.count(filing => filing == Filing { view, place }) >= cluster.large_quorum()
+  match grounds {
+    :same_place(_, place) => filings[cluster.leader_of(view)] == Filing { view, place }
+      and filings.count(filing => filing == Filing { view, place }) >= cluster.large_quorum()
     :every_replica => every filing in filings { filing?.view == view }
   }
 }
@@ -60,6 +60,13 @@ pub spec fn is_backed(cluster: Cluster, filings: [Filing?], view: View, grounds:
 pub fn Cluster.judge(self, filings: [Filing?]) -> Verdict {
   require filings.size == @size
   claim if result is :quick(view, grounds) { is_backed(self, filings, view, grounds) }
+
+  // No update is sent the slow way once it has earned a quick receipt.
+  claim every view: View {
+    every grounds: Grounds {
+      if is_backed(self, filings, view, grounds) { result is :quick(_, _) }
+    }
+  }
 
   var shortfall = Shortfall.leader_silent
   for replica, reply in filings {

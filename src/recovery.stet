@@ -6,7 +6,7 @@
 part proofs/recovery
 
 import ./advice { Id, Operation, Update }
-import ./quorum { Cluster, Place }
+import ./quorum { Cluster, Filing, Place, View }
 import ./record { Record, includes }
 
 // How many lists have the update at all, and how many have it at `place` or before.
@@ -139,4 +139,78 @@ pub fn rebuild(cluster: Cluster, copies: [Record]) -> List<Operation> {
   }
 
   log
+}
+
+// One replica's part in an update's receipt, and in the recovery that follows.
+pub data Witness { filing: Filing?, has_reported: Bool, copy_of_record: Record }
+
+// Ties the sender's rule to the new leader's. The `require` lines say that the reports are a
+// majority's, and true to what those replicas told the update's sender.
+pub proof fn quick_receipt_is_honored(
+  cluster: Cluster,
+  witnesses: [Witness],
+  view: View,
+  update: Id,
+  later: Id,
+) {
+  require witnesses.size == cluster.size
+  require cluster.judge(witnesses.map(witness => witness.filing)) is :quick(acknowledged_in, _)
+    and acknowledged_in == view
+  require witnesses.count(witness => witness.has_reported) >= cluster.majority()
+  require every witness in witnesses { is_faithful(witness, view, update) }
+  require logs_agree(copies_from(witnesses))
+
+  // Recovery keeps the update.
+  claim includes(rebuild(cluster, copies_from(witnesses)), update)
+
+  // It also puts it ahead of any unordered update that was sent after its receipt.
+  claim if every witness in witnesses { came_later(witness, view, later) } {
+    precedes(rebuild(cluster, copies_from(witnesses)), update, later)
+  }
+
+  spec copies = copies_from(witnesses)
+  if every record in copies { not includes(record.log, update) } {
+    if cluster.judge(witnesses.map(witness => witness.filing)) is :quick(_, :same_place(_, place)) {
+      same_place_outranks(cluster, witnesses, Filing { view, place }, update, later)
+    } else {
+      every_replica_outranks(cluster, witnesses, view, update, later)
+    }
+  }
+}
+
+pub spec fn copies_from(witnesses: [Witness]) -> [Record] {
+  witnesses.map(witness => witness.copy_of_record)
+}
+
+// A replica that reports still has what it filed, at the same place or else in its log.
+pub spec fn is_faithful(witness: Witness, view: View, update: Id) -> Bool {
+  record = witness.copy_of_record
+  if not witness.has_reported { return record.arrivals.is_empty() }
+
+  if witness.filing is some(filing) and filing.view == view {
+    includes(record.log, update) or record.arrivals.get(update)?.place == filing.place
+  } else {
+    true
+  }
+}
+
+// `later` is in no log, and a replica that took part in the receipt got it afterwards, if at all.
+pub spec fn came_later(witness: Witness, view: View, later: Id) -> Bool {
+  record = witness.copy_of_record
+  if includes(record.log, later) { return false }
+
+  if witness.filing is some(filing)
+      and filing.view == view
+      and record.arrivals.get(later) is some(arrival) {
+    arrival.place > filing.place
+  } else {
+    true
+  }
+}
+
+// The logs were all copied from one leader's.
+pub spec fn logs_agree(copies: [Record]) -> Bool {
+  every a in copies {
+    every b in copies { a.log.size > b.log.size or a.log.is_prefix_of(b.log) }
+  }
 }
