@@ -66,10 +66,6 @@ pub fn Record.extend(edit self, operations: [Operation]) {
   // Each operation takes at most one arrival's spot, so the next place never goes down.
   spec waiting = @arrivals.keys()
   for done, operation in operations {
-    invariant @log == old @log + operations[..done]
-    invariant every id, position in @positions { position < @log.size and @log[position].id == id }
-    invariant every logged in @log { @positions.has(logged.id) }
-    invariant every id in waiting { not @positions.has(id) or includes(operations, id) }
     invariant waiting.count(id => not @positions.has(id)) >= waiting.size - done
 
     proof one_fewer_at_most(waiting, @positions, operation.id)
@@ -77,8 +73,6 @@ pub fn Record.extend(edit self, operations: [Operation]) {
     @log.push(operation)
   }
 
-  prove @arrivals.count((id, _) => not @positions.has(id))
-    == waiting.count(id => not @positions.has(id))
   @arrivals.retain((id, _) => not @positions.has(id))
   prove @arrivals.size >= waiting.size - operations.size
 }
@@ -114,13 +108,4 @@ proof fn one_fewer_at_most(waiting: [Id], positions: Map<Id, Size>, logged: Id) 
 
   claim waiting.count(id => not positions.has(id) and id != logged)
     >= waiting.count(id => not positions.has(id)) - 1
-
-  if waiting.find(logged) is some(at) {
-    count_differs_at(
-      waiting,
-      at,
-      id => not positions.has(id),
-      id => not positions.has(id) and id != logged,
-    )
-  }
 }

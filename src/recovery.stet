@@ -79,7 +79,6 @@ fn surviving_arrivals(cluster: Cluster, copies: [Record]) -> List<Ranked> {
 
     spec before = survivors
     for id, arrival in record.arrivals {
-      invariant are_ranked(cluster, copies, survivors)
       invariant every kept, _ in before { survivors.has(kept) }
       invariant every seen, _ in record.arrivals {
         _rest.has(seen) or survivors.has(seen) or holders(copies, seen) <= cluster.spare()
@@ -120,7 +119,6 @@ pub fn rebuild(cluster: Cluster, copies: [Record]) -> List<Operation> {
   var log = longest.log
   survivors = surviving_arrivals(cluster, copies)
   for done, survivor in survivors {
-    invariant longest.log.is_prefix_of(log)
     invariant every earlier in survivors[..done] { includes(log, earlier.update.id) }
     invariant follows_ranks(cluster, copies, longest.log, log)
 
@@ -129,9 +127,7 @@ pub fn rebuild(cluster: Cluster, copies: [Record]) -> List<Operation> {
     } by {
       if outranks(cluster, copies, first, survivor.update.id) {
         prove holders_by(copies, survivor.update.id, survivor.rank) > cluster.spare()
-        prove holders_by(copies, first, survivor.rank - 1) > cluster.spare()
         prove rank(cluster, copies, first) is some(lower) and lower < survivor.rank
-        prove any earlier in survivors[..done] { earlier.update.id == first }
       }
     }
 

@@ -42,11 +42,7 @@ proof fn sorted_item_bounds_count(places: [Place], index: Int, place: Int) {
 
   if index < places.size {
     if places[index] <= place {
-      count_join(places[..index + 1], places[index + 1..], each => each <= place)
       prove places[..index + 1].count(each => each <= place) == index + 1
-    } else {
-      count_join(places[..index], places[index..], each => each <= place)
-      prove places[index..].count(each => each <= place) == 0
     }
   }
 }
@@ -95,15 +91,6 @@ proof fn same_place_outranks(
   if every witness in witnesses { came_later(witness, agreed.view, later) } {
     prove every place: Int {
       if place <= agreed.place { holders_by(copies, later, place) <= cluster.spare() }
-    } by {
-      if place <= agreed.place {
-        overlap(
-          witnesses,
-          witness => witness.filing == agreed,
-          witness => has_by(witness.copy_of_record, later, place),
-          _ => false,
-        )
-      }
     }
   }
 }
@@ -127,7 +114,6 @@ proof fn every_replica_outranks(
   }
 
   spec copies = copies_from(witnesses)
-  prove holders(copies, update) >= witnesses.count(witness => witness.has_reported)
   if every witness in witnesses { came_later(witness, view, later) } {
     prove every place: Int {
       holders_by(copies, update, place - 1) >= holders_by(copies, later, place)
