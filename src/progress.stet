@@ -1,5 +1,5 @@
 // What a leader knows of how far each replica's logs have got. It's lost in a crash.
-import ./advice { Key }
+import ./advice { Id, Key }
 import ./quorum { Cluster, ReplicaId }
 
 pub type Progress {
@@ -9,8 +9,8 @@ pub type Progress {
   // For each replica, the logs that it hasn't confirmed in full, and how much of each it has.
   behind: List<Map<Key, Size>>,
 
-  // For each record, the log positions whose senders are waiting for an answer.
-  waiting: Map<Key, List<Size>> = Map(),
+  // The operations whose senders are waiting for an answer.
+  owed: Set<Id> = Set(),
 }
 
 pub fn Progress.new(cluster: Cluster, leader: ReplicaId) -> Progress {
@@ -35,20 +35,13 @@ pub fn Progress.confirm(edit self, replica: ReplicaId, key: Key, stored: Size, l
 
 pub fn Progress.lagging_logs(self, replica: ReplicaId) -> read Map<Key, Size> { @behind[replica] }
 
-pub fn Progress.wait_for(edit self, key: Key, position: Size) {
-  @waiting.get_or_insert(key, []).push_unique(position)
+// How many of the `log_size` entries in `key`'s log a majority holds.
+pub fn Progress.committed(self, key: Key, log_size: Size) -> Size {
+  sizes = @behind.map(logs => logs.get(key) else log_size).sorted()
+  sizes[sizes.size - @cluster.majority()]
 }
 
-fn Progress.is_committed(self, key: Key, position: Size) -> Bool {
-  holders =
-    @behind.count(logs => if logs.get(key) is some(stored) { position < stored } else { true })
-  holders >= @cluster.majority()
-}
+pub fn Progress.owe_answer(edit self, id: Id) { @owed.add(id) }
 
-// Returns the awaited positions in `key`'s log that a majority now holds, and stops awaiting them.
-pub fn Progress.take_committed(edit self, key: Key) -> List<Size> {
-  awaited = @waiting.get(key) else return []
-  committed = awaited.filter(position => @is_committed(key, position))
-  @waiting[key].retain(position => not committed.has(position))
-  committed
-}
+// Returns whether an answer was owed.
+pub fn Progress.settle(edit self, id: Id) -> Bool { @owed.swap_remove(id) }

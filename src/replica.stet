@@ -87,24 +87,21 @@ fn Replica.file(edit self, update: Update, edit out: Outbox) {
 // The slow path. A read goes in the log too: that a majority then stores it shows that this replica
 // was still the leader after the read began.
 fn Replica.order(edit self, operation: Operation, edit out: Outbox) {
-  if @role is not :leading(_) { return }
-
+  :leading(progress) = edit @role else return
   key = operation.request.key()
   edit record = @records.get_or_insert(key, Record())
   old_size = record.log.size
   position = record.order(operation)
-  added = copy record.log[old_size..]
-  if edit @role is :leading(progress) {
-    if not added.is_empty() { progress.grew(key, old_size) }
-    progress.wait_for(key, position)
-  }
+  progress.owe_answer(operation.id)
 
-  if not added.is_empty() {
+  if record.log.size > old_size {
+    progress.grew(key, old_size)
+    added = copy record.log[old_size..]
     out.decisions.push(:ordered(key, operation.id, added.map(each => each.id)))
     @broadcast(:append(key, old_size, added), edit out)
   }
 
-  @answer_committed(key, edit out)
+  @answer_committed(key, position, edit out)
 }
 
 fn Replica.append(edit self, key: Key, position: Size, operations: [Operation], edit out: Outbox) {
@@ -121,18 +118,20 @@ fn Replica.append(edit self, key: Key, position: Size, operations: [Operation], 
 }
 
 fn Replica.confirm(edit self, follower: ReplicaId, key: Key, stored: Size, edit out: Outbox) {
-  if edit @role is :leading(progress) {
-    progress.confirm(follower, key, stored, @records[key].log.size)
-  }
-
-  @answer_committed(key, edit out)
+  :leading(progress) = edit @role else return
+  log_size = @records[key].log.size
+  was_committed = progress.committed(key, log_size)
+  progress.confirm(follower, key, stored, log_size)
+  @answer_committed(key, was_committed, edit out)
 }
 
-fn Replica.answer_committed(edit self, key: Key, edit out: Outbox) {
-  if edit @role is :leading(progress) {
-    log = @records[key].log
-    for position in progress.take_committed(key) {
-      operation = log[position]
+// Sends the answers that are owed for the committed part of `key`'s log, from position `first` on.
+fn Replica.answer_committed(edit self, key: Key, first: Size, edit out: Outbox) {
+  :leading(progress) = edit @role else return
+  log = @records[key].log
+  for position in first..progress.committed(key, log.size) {
+    operation = log[position]
+    if progress.settle(operation.id) {
       answer = answer_after(log[..position], operation.request)
       out.packets.push(:to_sender(operation.id, :answered(@view, answer)))
     }

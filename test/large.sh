@@ -1,0 +1,33 @@
+#!/bin/sh
+# Runs the built program, $PROGRAM, on large scenarios. It exits with 1 if its audit finds a fault.
+set -eu
+
+expect_text() {
+  grep -qF -- "$1" out || { echo "expected '$1', but got: $(tail -n 12 out)"; exit 1; }
+}
+
+expect_all_answered() {
+  if grep -q 'Never answered' out; then tail -n 12 out; exit 1; fi
+  expect_text 'no rule was broken'
+}
+
+"$PROGRAM" random --operations 20000 --failures 100 > out
+expect_all_answered
+
+"$PROGRAM" random --replicas 255 --operations 300 --failures 5 > out
+expect_all_answered
+
+# 100,000 notes on one record are still unordered when the leader crashes.
+seq 100000 | awk '{ print $1, "note amina", $1 }' > in
+printf '100020 crash leader\n100020 read amina notes\n' >> in
+"$PROGRAM" run in > out
+expect_text '100000 QUICK'
+expect_text '100000 notes, ending "99996", "99997", "99998", "99999", "100000"'
+
+# 10,000 senders wait for a majority to come back.
+printf '0 crash r2\n0 crash r3\n0 crash r4\n' > in
+seq 10000 | awk '{ print int($1 / 4), "note amina", $1 }' >> in
+echo '3000 restart all' >> in
+"$PROGRAM" run in --summary > out
+expect_text '10000 SLOW'
+expect_all_answered
