@@ -5,6 +5,8 @@ const morning: [u8] = embed "../scenarios/morning.txt"
 const morning_output: Str = embed "../test/golden/morning.out"
 const recovery: [u8] = embed "../scenarios/recovery.txt"
 const recovery_output: Str = embed "../test/golden/recovery.out"
+const crossed: [u8] = embed "../scenarios/crossed.txt"
+const crossed_output: Str = embed "../test/golden/crossed.out"
 
 fn with_tool(scene: fn()) {
   scenarios.run(main, autostart: false, files: [("in", "0 note amina rust\n")], scene)
@@ -23,6 +25,12 @@ test "the timeline says which path each operation took, and why" with scenarios 
 test "the timeline shows how a new leader rebuilt the order" with scenarios {
   with_tool(() => {
     expect run_command("run -", input: recovery) == CommandResult { stdout: recovery_output }
+  })
+}
+
+test "the timeline shows what happens to updates that cross on the way" with scenarios {
+  with_tool(() => {
+    expect run_command("run -", input: crossed) == CommandResult { stdout: crossed_output }
   })
 }
 
