@@ -81,8 +81,8 @@ whole, so 100,000 operations with 100 failures take about 15 seconds and 500 MB.
 - When a record orders a new question, every update that was filed there goes ahead of it.
 - Rebuilding a record from any majority keeps the longest log, keeps an update that had a quick
   receipt, and puts it ahead of every unordered update that was sent after that receipt. This
-  assumes that the reports are true to what the replicas told the sender, and that their logs came
-  from one leader.
+  assumes that the reports are true to what the replicas told the sender, that those replicas gave
+  the later update a later place, and that their logs came from one leader.
 
 **Checked in every run,** by an audit of each recovery and of the final order: nothing that was
 answered is lost, repeated or put after something sent later to its record, and every answer fits
