@@ -206,3 +206,75 @@ test "a new leader doesn't vouch for a recovered update until a majority stores 
   bench.beat(2)
   expect bench.answer(1) == :receipt
 }
+
+test "a follower doesn't store an append from an earlier view" {
+  var bench = Bench { ..Bench(), cut_off: [0] }
+  bench.beat(6)
+  bench.tell([2], :peer(0, 0, :append(notes_key(), 0, [note(1)])))
+  expect bench.replicas[2].records.is_empty()
+
+  bench.tell([1], :order(note(2)))
+  expect bench.log(2) == [2]
+}
+
+// A replica leads every fifth view, so replies to its last turn can reach it in the next.
+test "a leader doesn't count what was stored in an earlier view" {
+  var bench = Bench()
+  for id in [1, 2] {
+    bench.tell([0], :peer(id, 5, :report(bench.replicas[id].report())))
+  }
+
+  bench.cut_off = [0]
+  bench.tell([0], :order(question(1)))
+
+  for id in [1, 2] { bench.tell([0], :peer(id, 0, :stored([(notes_key(), 1)]))) }
+  expect bench.answer(1) is none
+
+  for id in [1, 2] { bench.tell([0], :peer(id, 5, :stored([(notes_key(), 1)]))) }
+  expect bench.answer(1) == :notes([])
+}
+
+test "a gathering leader doesn't count a report for an earlier view" {
+  var bench = Bench { ..Bench(), cut_off: [1] }
+  empty = bench.replicas[2].report()
+  bench.tell([0, 2, 3, 4], :offer(note(1)))
+  bench.tell([1], :peer(2, 6, :complaint))
+
+  for id in [2, 3] { bench.tell([1], :peer(id, 1, :report(empty))) }
+  expect bench.replicas[1].role is :gathering(_)
+
+  for id in [2, 3] {
+    bench.tell([1], :peer(id, 6, :report(bench.replicas[id].report())))
+  }
+
+  expect bench.log(1) == [1]
+}
+
+test "a replica doesn't join a view from the start of an earlier one" {
+  var bench = Bench { ..Bench(), cut_off: [3] }
+  bench.tell([3], :offer(note(1)))
+  bench.tell([3], :peer(2, 2, :heartbeat))
+  bench.tell([3], :peer(1, 1, :start(Map())))
+  expect bench.replicas[3].role is :joining
+  expect bench.replicas[3].records[notes_key()].arrivals.has(1)
+}
+
+test "a leader that restarts while it gathers reports calls for the next view" {
+  var bench = Bench { ..Bench(), cut_off: [1] }, out = Outbox {}
+  bench.tell([1], :peer(2, 1, :report(bench.replicas[2].report())))
+  bench.replicas[1].restart(edit out)
+  expect bench.replicas[1].view == 2
+
+  bench.tell([1], :peer(3, 1, :report(bench.replicas[3].report())))
+  expect bench.replicas[1].role is :joining
+}
+
+test "a follower that restarts keeps its view and what it stored" {
+  var bench = Bench(), out = Outbox {}
+  bench.tell(everyone, :order(note(1)))
+  bench.tell(everyone, :offer(note(2)))
+  bench.replicas[2].restart(edit out)
+  expect bench.replicas[2].view == 0 and bench.replicas[2].role is :following
+  expect bench.log(2) == [1]
+  expect bench.replicas[2].records[notes_key()].arrivals.keys() == [2]
+}
