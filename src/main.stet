@@ -3,6 +3,7 @@ import cli
 import io
 import printf
 import system
+import ./history { History }
 import ./quorum { Cluster, ReplicaCount }
 import ./report
 import ./scenario { BadLine, Step }
@@ -38,7 +39,16 @@ fn read_scenario(file: cli.FileOrDash, cluster: Cluster) -> List<Step> {
 }
 
 fn play(options: Options, cluster: Cluster, steps: [Step]) -> u8 {
-  history = simulator.run(cluster, steps, options.seed)
+  // The exit code is 1 if the run's audit found a broken rule, and otherwise 0.
+  claim any simulator.run(_, _, _) returned history {
+    result == if history.violations.is_empty() { 0 } else { 1 }
+  }
+
+  show(options, cluster, simulator.run(cluster, steps, options.seed))
+}
+
+// Prints what happened in a run, and returns the exit code.
+fn show(options: Options, cluster: Cluster, history: History) -> u8 {
   Console.print(report.heading(cluster))
   if not options.summary {
     Console.print("")

@@ -76,3 +76,17 @@ test "a random run repeats exactly, from its seed or from its printed scenario" 
     expect run_command("run - --seed 7", input: printed) == played
   })
 }
+
+type FakeConsole { lines: List<Text> = [] }
+
+FakeConsole is Console {
+  fn print(edit self, line: Str) { @lines.push(line) }
+  forward line
+}
+
+test "a broken rule is printed, and exits with 1" with Console = FakeConsole {} {
+  options = Options { summary: each(true, false), command: :random(Mix { print_scenario: false }) }
+  expect show(options, Cluster { size: 5 }, History { violations: [:lost(3)] }) == 1
+  expect Console.lines.last() == "RULE BROKEN: #3 was answered, and then lost"
+  expect not Console.lines.any(line => line.contains("no rule was broken"))
+}

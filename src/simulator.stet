@@ -38,6 +38,13 @@ type Simulation {
 }
 
 pub fn run(cluster: Cluster, steps: [Step], seed: Int) -> History {
+  var simulation = Simulation(cluster, steps, seed)
+  while simulation.advance() {}
+  simulation.finish()
+  simulation.history
+}
+
+fn Simulation.new(cluster: Cluster, steps: [Step], seed: Int) -> Simulation {
   replicas = List.filled_by(cluster.size, id => Replica(cluster, id))
   var simulation = Simulation { cluster, network: Network(seed), replicas }
   for step in steps {
@@ -46,13 +53,17 @@ pub fn run(cluster: Cluster, steps: [Step], seed: Int) -> History {
   }
 
   simulation.schedule(0, :beat)
-  while simulation.queue.pop(is_sooner) is some(next) and next.at <= simulation.ends_at {
-    simulation.now = next.at
-    simulation.run_task(next.task)
-  }
+  simulation
+}
 
-  simulation.finish()
-  simulation.history
+// Runs the next task, or returns false if the run is over.
+fn Simulation.advance(edit self) -> Bool {
+  next = @queue.pop(is_sooner) else return false
+  if next.at > @ends_at { return false }
+
+  @now = next.at
+  @run_task(next.task)
+  true
 }
 
 fn Simulation.schedule(edit self, at: Int, take task: Task) {

@@ -1,4 +1,6 @@
 import ./advice { Answer }
+import ./audit { Violation }
+import ./helpers { note }
 import ./scenario
 import ./sender { Route }
 
@@ -99,4 +101,50 @@ test "receipts outlive a crash of every replica" {
   history =
     play("0 note amina one\n20 note amina two\n{crashes}90 restart all\n90 read amina notes", size)
   expect history.answer(3) == :notes(["one", "two"])
+}
+
+// The replicas keep the rules, so to give the audit something to find, a test has to harm them.
+// This does so at 50 ms, and returns what the audit found in the whole run.
+fn found_after(script: Str, harm: fn(edit Simulation)) -> List<Violation> {
+  cluster = Cluster { size: 5 }
+  var simulation = Simulation(cluster, scenario.parse(script, cluster), 1)
+  while simulation.now < 50 { expect simulation.advance() }
+  harm(edit simulation)
+  while simulation.advance() {}
+  simulation.finish()
+  simulation.history.violations
+}
+
+// Wipes a replica's disk, and has it file these notes in place of what it had.
+fn Simulation.refile(edit self, id: ReplicaId, notes: [Id]) {
+  var out = Outbox {}
+  @replicas[id] = Replica(@cluster, id)
+  for number in notes { @replicas[id].receive(:offer(note(number)), edit out) }
+}
+
+const two_notes = "0 note amina note 1\n20 note amina note 2"
+
+test "the final audit finds an update that was lost, or put behind a later one" {
+  expect found_after(two_notes, simulation => simulation.refile(0, [1, 2])) == []
+  expect found_after(two_notes, simulation => simulation.refile(0, [2])) == [:lost(1)]
+  expect found_after(two_notes, simulation => simulation.refile(0, [2, 1])) == [:reordered(1, 2)]
+}
+
+test "the final audit finds an answer that doesn't fit the order" {
+  found = found_after("0 note amina note 1\n20 read amina notes", simulation => {
+    edit finish = simulation.history.calls[2].finish else panic("the read has its answer")
+    finish.outcome.answer = :notes([])
+  })
+
+  expect found == [:wrong_answer(2)]
+}
+
+// The harm is done to the followers and undone by a late repeat, so only the recovery shows it.
+test "a recovery that loses an update is found, even if the update turns up again" {
+  found = found_after("{two_notes}\n60 crash leader", simulation => {
+    for id in 1..5 { simulation.refile(id, [1]) }
+    simulation.schedule(500, :deliver(:to_replica(1, :offer(note(2)))))
+  })
+
+  expect found == [:lost(2)]
 }
