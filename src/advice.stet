@@ -59,11 +59,59 @@ pub fn Contents.apply(edit self, request: Request) {
   }
 }
 
+// Every note that these operations add, in their order.
+pub spec fn notes_after(operations: [Operation]) -> [Text] {
+  last = operations.last() else return []
+  earlier = notes_after(operations[..operations.size - 1])
+  if last.request is :note(_, text) { earlier + [text] } else { earlier }
+}
+
+// What the last `set` wrote, unless a later change found the value that it expected.
+pub spec fn value_after(operations: [Operation]) -> Text? {
+  last = operations.last() else return none
+  earlier = value_after(operations[..operations.size - 1])
+  match last.request {
+    :set(_, _, value) => value
+    :change(_, _, from, to) if from == earlier => to
+    else => earlier
+  }
+}
+
+// Whether `answer` reflects all of `earlier` and nothing else.
+pub spec fn reflects(answer: Answer, earlier: [Operation], request: Request) -> Bool {
+  match request {
+    :note(_, _) | :set(_, _, _) => answer is :receipt
+    :read_notes(_) => answer is :notes(notes) and notes == notes_after(earlier)
+    :read_field(_, _) => answer is :value(value) and value == value_after(earlier)
+    :change(_, _, from, _) => if from == value_after(earlier) {
+      answer is :changed
+    } else {
+      answer is :refused(found) and found == value_after(earlier)
+    }
+  }
+}
+
 // The answer to `request` if it's ordered just after `earlier`, which are on the same record.
 pub fn answer_after(earlier: [Operation], request: Request) -> Answer {
+  claim reflects(result, earlier, request)
+
+  // No note is missing from a read, and a read never shows one that nobody sent.
+  claim if result is :notes(notes) {
+    every text: Text {
+      notes.has(text)
+        == any operation in earlier { operation.request is :note(_, noted) and noted == text }
+    }
+  }
+
   if not request.reveals_data() { return :receipt }
 
   var contents = Contents {}
-  for operation in earlier { contents.apply(operation.request) }
+  for done, operation in earlier {
+    invariant contents.notes == notes_after(earlier[..done])
+    invariant contents.value == value_after(earlier[..done])
+
+    contents.apply(operation.request)
+  }
+
   contents.answer(request)
 }
