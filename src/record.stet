@@ -22,6 +22,25 @@ pub spec fn includes(operations: [Operation], id: Id) -> Bool {
   any operation in operations { operation.id == id }
 }
 
+// Wherever `second` is in the log, `first` is somewhere before it.
+pub spec fn precedes(log: [Operation], first: Id, second: Id) -> Bool {
+  every at, operation in log {
+    if operation.id == second { includes(log[..at], first) }
+  }
+}
+
+pub spec fn has_no_repeats(log: [Operation]) -> Bool {
+  every i in 0..log.size {
+    every j in 0..i { log[i].id != log[j].id }
+  }
+}
+
+// Whether the operation is here, ordered or not.
+pub spec fn Record.holds(self, operation: Operation) -> Bool {
+  @log.has(operation)
+    or (@arrivals.get(operation.id) is some(arrival) and arrival.update == operation)
+}
+
 pub fn Record.new(log: [Operation] = []) -> Record {
   var record = Record {}
   record.extend(log)

@@ -7,7 +7,7 @@ part proofs/recovery
 
 import ./advice { Id, Operation, Update }
 import ./quorum { Cluster, Filing, Place, View }
-import ./record { Record, includes }
+import ./record { Record, has_no_repeats, includes, precedes }
 
 // How many lists have the update at all, and how many have it at `place` or before.
 pub spec fn holders(copies: [Record], id: Id) -> Int {
@@ -23,13 +23,6 @@ pub spec fn outranks(cluster: Cluster, copies: [Record], first: Id, second: Id) 
     if holders_by(copies, second, place) > cluster.spare() {
       holders_by(copies, first, place - 1) > cluster.spare()
     }
-  }
-}
-
-// Wherever `second` is in the log, `first` is somewhere before it.
-pub spec fn precedes(log: [Operation], first: Id, second: Id) -> Bool {
-  every at, operation in log {
-    if operation.id == second { includes(log[..at], first) }
   }
 }
 
@@ -68,6 +61,11 @@ fn surviving_arrivals(cluster: Cluster, copies: [Record]) -> List<Ranked> {
     every j in 0..i { result[j].rank <= result[i].rank }
   }
 
+  claim result.all_distinct(survivor => survivor.update.id)
+  claim every survivor in result {
+    any record in copies { record.holds(survivor.update) }
+  }
+
   var survivors = Map<Id, Ranked>()
   for done, record in copies {
     invariant are_ranked(cluster, copies, survivors)
@@ -101,6 +99,13 @@ pub fn rebuild(cluster: Cluster, copies: [Record]) -> List<Operation> {
       and every record in copies { record.log.size <= longest.log.size }
   }
 
+  // It makes nothing up, and orders nothing a second time.
+  claim every operation in result {
+    any record in copies { record.holds(operation) }
+  }
+
+  claim if every record in copies { has_no_repeats(record.log) } { has_no_repeats(result) }
+
   claim every id: Id {
     if holders(copies, id) > cluster.spare() { includes(result, id) }
   }
@@ -121,6 +126,14 @@ pub fn rebuild(cluster: Cluster, copies: [Record]) -> List<Operation> {
   for done, survivor in survivors {
     invariant every earlier in survivors[..done] { includes(log, earlier.update.id) }
     invariant follows_ranks(cluster, copies, longest.log, log)
+    invariant every operation in log {
+      any record in copies { record.holds(operation) }
+    }
+
+    invariant if has_no_repeats(longest.log) { has_no_repeats(log) }
+    invariant every later in survivors[done..] {
+      includes(log, later.update.id) == includes(longest.log, later.update.id)
+    }
 
     prove every first: Id {
       if outranks(cluster, copies, first, survivor.update.id) { includes(log, first) }

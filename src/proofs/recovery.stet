@@ -2,7 +2,9 @@ part of recovery
 
 spec fn are_ranked(cluster: Cluster, copies: [Record], survivors: Map<Id, Ranked>) -> Bool {
   every id, survivor in survivors {
-    survivor.update.id == id and rank(cluster, copies, id) == survivor.rank
+    survivor.update.id == id
+      and rank(cluster, copies, id) == survivor.rank
+      and any record in copies { record.holds(survivor.update) }
   }
 }
 
