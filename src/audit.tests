@@ -48,3 +48,8 @@ test "a quick answer that reveals data is found" {
   quick_read = Call { operation: question(5), sent: 0, finish: Finish { at: 1, outcome } }
   expect check_answers(Map.of_pairs([(Id(5), quick_read)]), orders([5])) == [:revealed_quickly(5)]
 }
+
+test "an update in another farmer's order is found" {
+  elsewhere: Orders = Map.of_pairs([(notes_key(), [1, 2]), (:notes("bao"), [3])])
+  expect check_orders(notes(), elsewhere, 1) == [:misplaced(3)]
+}

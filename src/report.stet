@@ -157,6 +157,7 @@ fn violation_text(violation: Violation) -> Text {
   match violation {
     :lost(id) => "#{id} was answered, and then lost"
     :repeated(id) => "#{id} was ordered twice"
+    :misplaced(id) => "#{id} was ordered on the wrong record"
     :reordered(first, later) => "#{first} was put after #{later}, which was sent after its answer"
     :wrong_answer(id) => "#{id} got an answer that doesn't fit the final order"
     :revealed_quickly(id) => "#{id} revealed stored data on the quick path"

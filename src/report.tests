@@ -3,6 +3,16 @@ test "a broken rule is reported in place of the all-clear" {
     "RULE BROKEN: #3 was answered, and then lost",
     "RULE BROKEN: #1 was put after #2, which was sent after its answer",
   ]
+
+  expect summary(History {
+    violations: [:repeated(1), :misplaced(2), :wrong_answer(3), :revealed_quickly(4)],
+  })
+    == [
+      "RULE BROKEN: #1 was ordered twice",
+      "RULE BROKEN: #2 was ordered on the wrong record",
+      "RULE BROKEN: #3 got an answer that doesn't fit the final order",
+      "RULE BROKEN: #4 revealed stored data on the quick path",
+    ]
 }
 
 test "a long list of notes is cut to its last five" {

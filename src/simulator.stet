@@ -36,8 +36,21 @@ type Simulation {
   ends_at: Int = quiet_ms,
   history: History = History {},
 }
+  // No step forgets a broken rule, or keeps quiet about one that it found.
+  claim every method {
+    if @history.violations.is_empty() { (old @history.violations).is_empty() and audits_passed() }
+  }
+
+spec fn audits_passed() -> Bool {
+  every audit.check_orders(_, _, _) returned found { found.is_empty() }
+    and every audit.check_answers(_, _) returned found { found.is_empty() }
+}
 
 pub fn run(cluster: Cluster, steps: [Step], seed: Int) -> History {
+  // A run that reports no broken rule was audited, and no audit found one.
+  claim audit.check_orders returned _ and audit.check_answers returned _
+  claim if result.violations.is_empty() { audits_passed() }
+
   var simulation = Simulation(cluster, steps, seed)
   while simulation.advance() {}
   simulation.finish()
