@@ -17,6 +17,8 @@ pub type Record {
   claim every operation in @log { @positions.has(operation.id) }
   claim every id, arrival in @arrivals { arrival.update.id == id and not @positions.has(id) }
   claim every _, arrival in @arrivals { arrival.place < @log.size + @arrivals.size }
+  claim are_in_place_order(@arrivals)
+  claim every method { (old self).grows_into(self) }
 
 pub spec fn includes(operations: [Operation], id: Id) -> Bool {
   any operation in operations { operation.id == id }
@@ -41,7 +43,51 @@ pub spec fn Record.holds(self, operation: Operation) -> Bool {
     or (@arrivals.get(operation.id) is some(arrival) and arrival.update == operation)
 }
 
+spec fn are_in_place_order(arrivals: Arrivals) -> Bool {
+  entries = arrivals.entry_list()
+  every i in 0..entries.size {
+    every j in 0..i { entries[j].value.place < entries[i].value.place }
+  }
+}
+
+pub spec fn Record.empty() -> Record { Record {} }
+
+pub spec fn Record.next_place(self) -> Int { @log.size + @arrivals.size }
+
+// All that can happen to a record within a view. Its log grows, an arrival keeps its place until
+// it's ordered, and a new arrival gets a later place than any so far.
+pub spec fn Record.grows_into(self, later: Record) -> Bool {
+  @log.is_prefix_of(later.log)
+    and @next_place() <= later.next_place()
+    and every id, arrival in @arrivals {
+      includes(later.log, id) or later.arrivals.get(id) == arrival
+    }
+    and every id, arrival in later.arrivals {
+      @arrivals.get(id) == arrival or arrival.place >= @next_place()
+    }
+}
+
+// The record has `first`, and has `second` behind it if at all.
+pub spec fn Record.has_ahead(self, first: Id, second: Id) -> Bool {
+  precedes(@log, first, second)
+    and (includes(@log, first)
+      or (@arrivals.get(first) is some(ahead)
+        and not (@arrivals.get(second) is some(other) and other.place <= ahead.place)))
+}
+
+// What a leader's record does besides: nothing is ordered twice, or out of its turn.
+pub spec fn Record.keeps_turns_in(self, later: Record) -> Bool {
+  (not has_no_repeats(@log) or has_no_repeats(later.log)) and every first: Id {
+    every second: Id {
+      if @has_ahead(first, second) { later.has_ahead(first, second) }
+    }
+  }
+}
+
 pub fn Record.new(log: [Operation] = []) -> Record {
+  claim result.log == log and result.arrivals.is_empty()
+  claim if log.is_empty() { identical(result, Record.empty()) }
+
   var record = Record {}
   record.extend(log)
   record
@@ -69,6 +115,11 @@ pub fn Record.file(edit self, update: Update) -> Place {
     every _, arrival in old @arrivals { arrival.place < result }
   }
 
+  claim (old self).keeps_turns_in(self)
+  claim every _, arrival in @arrivals {
+    (old self).holds(arrival.update) or arrival.update == update
+  }
+
   if @position(update.id) is some(position) { return position }
 
   place = @log.size + @arrivals.size
@@ -81,6 +132,8 @@ pub fn Record.extend(edit self, operations: [Operation]) {
   claim every id, arrival in old @arrivals {
     includes(operations, id) or @arrivals.get(id) == arrival
   }
+
+  claim every id, arrival in @arrivals { (old @arrivals).get(id) == arrival }
 
   // Each operation takes at most one arrival's spot, so the next place never goes down.
   spec waiting = @arrivals.keys()
@@ -105,6 +158,11 @@ pub fn Record.order(edit self, operation: Operation) -> Size {
   // A new question comes after every update that the leader has filed for its record.
   claim if not includes(old @log, operation.id) and not (old @arrivals).has(operation.id) {
     result >= (old @log).size and every id, _ in old @arrivals { includes(@log[..result], id) }
+  }
+
+  claim (old self).keeps_turns_in(self)
+  claim every held: Operation {
+    if @holds(held) { (old self).holds(held) or held == operation }
   }
 
   if @position(operation.id) is some(position) { return position }
