@@ -1,6 +1,6 @@
 // The rules that each replica follows. It has no clock and no network: it's handed messages and
 // beats, and puts what it sends in an outbox.
-part view_change
+part view_change, promises
 
 import ./advice { Key, Operation, Update, answer_after }
 import ./progress { Progress }
@@ -16,8 +16,8 @@ type Role =
   | gathering(reports: Map<ReplicaId, Report>)  // the view's leader, before it can start
 
 pub type Replica {
-  cluster: Cluster,
-  id: ReplicaId,
+  pub readonly cluster: Cluster,
+  pub readonly id: ReplicaId,
 
   // These three survive a crash.
   pub readonly view: View = 0,
@@ -28,6 +28,11 @@ pub type Replica {
   quiet_beats: Size = 0,  // since it last heard from the leader
   complainers: Set<ReplicaId> = Set(),
 }
+  claim @active_view <= @view
+  claim (@role is :following | :leading(_)) == (@active_view == @view)
+  claim (@role is :leading(_) | :gathering(_)) == (@cluster.leader_of(@view) == @id)
+  claim if @role is :leading(progress) { progress.cluster == @cluster and progress.leader == @id }
+  claim every method { (old self).moves_on_to(self) }
 
 pub fn Replica.new(cluster: Cluster, id: ReplicaId) -> Replica {
   role: Role = if cluster.leader_of(0) == id { :leading(Progress(cluster, id)) } else { :following }

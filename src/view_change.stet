@@ -6,6 +6,8 @@ const beats_before_complaint = 4
 
 // Forgets all that a crash loses. A leader has lost track of its followers, so it stands down.
 pub fn Replica.restart(edit self, edit out: Outbox) {
+  claim if (old self).leads(old @view) { @view == old @view + 1 } else { @view == old @view }
+
   @trust_leader()
   if @cluster.leader_of(@view) == @id { @enter_view(@view + 1, edit out) }
 }
@@ -40,8 +42,10 @@ fn Replica.count_complaint(edit self, from: ReplicaId, edit out: Outbox) {
 
 // From here on, this replica stores nothing for an earlier view.
 fn Replica.enter_view(edit self, view: View, edit out: Outbox) {
-  @view = view
+  proved require view > @view
+
   @trust_leader()
+  @view = view
   if @cluster.leader_of(view) != @id {
     @role = :joining
     return
@@ -62,6 +66,8 @@ fn Replica.collect_report(edit self, from: ReplicaId, report: Report, edit out: 
 }
 
 fn Replica.take_over(edit self, reports: Map<ReplicaId, Report>, edit out: Outbox) {
+  proved require @role is :gathering(_)
+
   reporters = reports.keys().sorted()
   out.decisions.push(:took_over(@view, reporters))
 
@@ -110,6 +116,13 @@ fn Replica.follow(edit self, logs: Map<Key, List<Operation>>, edit out: Outbox) 
 }
 
 fn Replica.start_view(edit self, logs: Map<Key, List<Operation>>, take role: Role) {
+  proved require not @is_active()
+  proved require if @leads(@view) {
+    role is :leading(progress) and progress.cluster == @cluster and progress.leader == @id
+  } else {
+    role is :following
+  }
+
   @records = Map.of_pairs(logs.map((key, log) => (key, Record(log))))
   @active_view = @view
   @role = role
