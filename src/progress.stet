@@ -26,6 +26,10 @@ pub spec fn Progress.has_majority(self, key: Key, log_size: Int, size: Int) -> B
     > @cluster.size
 }
 
+pub spec fn Progress.knows_the_same_as(self, other: Progress) -> Bool {
+  identical(self, Progress { ..other, owed: @owed })
+}
+
 pub fn Progress.new(cluster: Cluster, leader: ReplicaId) -> Progress {
   Progress { cluster, leader, behind: List.filled(cluster.size, Map<Key, Size>()) }
 }

@@ -27,3 +27,100 @@ pub spec fn Replica.moves_on_to(self, later: Replica) -> Bool {
       and (not @leads(@view) or @record(key).keeps_turns_in(later.record(key)))
   }
 }
+
+// How much of `key`'s log this leader believes that `replica` has.
+pub spec fn Replica.confirmed(self, replica: Int, key: Key) -> Int {
+  :leading(progress) = @role else return 0
+  progress.confirmed(replica, key, @record(key).log.size)
+}
+
+// This leader believes that a majority has the first `size` entries of `key`'s log.
+pub spec fn Replica.has_committed(self, key: Key, size: Int) -> Bool {
+  @role is :leading(progress) and progress.has_majority(key, @record(key).log.size, size)
+}
+
+// The answer is the one that operation `id` gets at this position, which a majority has stored.
+pub spec fn Replica.can_answer(self, key: Key, position: Int, id: Id, answer: Answer) -> Bool {
+  log = @record(key).log
+  0 <= position < log.size
+    and log[position].id == id
+    and reflects(answer, log[..position], log[position].request)
+    and @has_committed(key, position + 1)
+}
+
+pub spec fn Replica.has_filed(self, key: Key, id: Id, place: Place) -> Bool {
+  record = @record(key)
+  place < record.next_place()
+    and (includes(record.log, id) or record.arrivals.get(id)?.place == place)
+}
+
+pub spec fn log_in(logs: Map<Key, List<Operation>>, key: Key) -> [Operation] {
+  if logs.get(key) is some(log) { log } else { [] }
+}
+
+// Whether a message to another replica tells the truth about this one.
+pub spec fn Replica.means(self, view: View, message: PeerMessage) -> Bool {
+  match message {
+    :heartbeat | :alive | :complaint => true
+    :append(key, position, operations) => view == @view
+      and @is_active()
+      and @leads(view)
+      and position + operations.size == @record(key).log.size
+      and operations == @record(key).log[position..]
+    :stored(sizes) => view == @view
+      and @is_active()
+      and every entry in sizes { entry.1 <= @record(entry.0).log.size }
+    :report(report) => view == @view and not @is_active() and @is_shown_by(report)
+    :start(logs) => view == @view
+      and @is_active()
+      and @leads(view)
+      and every key: Key { log_in(logs, key) == @record(key).log }
+  }
+}
+
+pub spec fn Replica.is_shown_by(self, report: Report) -> Bool {
+  report.active_view == @active_view and identical(report.records, @records)
+}
+
+// Whether a packet tells the truth about this replica.
+pub spec fn Replica.stands_behind(self, packet: Packet) -> Bool {
+  match packet {
+    :to_sender(id, :filed(by, filing)) => by == @id
+      and filing.view == @view
+      and @is_active()
+      and any key: Key { @has_filed(key, id, filing.place) }
+    :to_sender(id, :answered(view, answer)) => view == @view and any key: Key {
+      any position in 0..@record(key).log.size { @can_answer(key, position, id, answer) }
+    }
+    :to_replica(_, :peer(from, view, message)) => from == @id and @means(view, message)
+    :to_replica(_, _) => false
+  }
+}
+
+pub spec fn only_adds(was: Outbox, now: Outbox, allows: fn(Packet) -> Bool) -> Bool {
+  was.packets.size <= now.packets.size and every at, packet in now.packets {
+    if at < was.packets.size { identical(packet, was.packets[at]) } else { allows(packet) }
+  }
+}
+
+pub spec fn Replica.sent_truly(self, was: Outbox, now: Outbox) -> Bool {
+  only_adds(was, now, packet => @stands_behind(packet))
+}
+
+// What a leader sends before it has started, and a follower that misses it.
+spec fn Replica.only_called_out(self, was: Outbox, now: Outbox) -> Bool {
+  only_adds(
+    was,
+    now,
+    packet => packet is :to_replica(_, :peer(from, _, :heartbeat | :complaint)) and from == @id,
+  )
+}
+
+// Nothing has changed, except that more may be committed.
+spec fn Replica.only_commits_in(self, later: Replica) -> Bool {
+  identical(later, Replica { ..self, role: later.role }) and every key: Key {
+    every size in 0..=@record(key).log.size {
+      if @has_committed(key, size) { later.has_committed(key, size) }
+    }
+  }
+}

@@ -2,11 +2,11 @@
 // beats, and puts what it sends in an outbox.
 part view_change, promises
 
-import ./advice { Key, Operation, Update, answer_after }
+import ./advice { Answer, Id, Key, Operation, Update, answer_after, reflects }
 import ./progress { Progress }
-import ./protocol { Decision, Outbox, PeerMessage, Report, ToReplica }
-import ./quorum { Cluster, Filing, ReplicaId, View }
-import ./record { Record }
+import ./protocol { Decision, Outbox, Packet, PeerMessage, Report, ToReplica }
+import ./quorum { Cluster, Filing, Place, ReplicaId, View }
+import ./record { Record, includes }
 import ./recovery
 
 type Role =
@@ -40,6 +40,8 @@ pub fn Replica.new(cluster: Cluster, id: ReplicaId) -> Replica {
 }
 
 pub fn Replica.receive(edit self, message: ToReplica, edit out: Outbox) {
+  claim @sent_truly(old out, out)
+
   match message {
     :offer(update) => @file(update, edit out)
     :order(operation) => @order(operation, edit out)
@@ -52,6 +54,8 @@ pub fn Replica.receive(edit self, message: ToReplica, edit out: Outbox) {
 
 // To be called at a steady rate.
 pub fn Replica.beat(edit self, edit out: Outbox) {
+  claim @sent_truly(old out, out)
+
   match @role {
     :leading(_) | :gathering(_) => @broadcast(:heartbeat, edit out)
     :following | :joining => @miss_leader(edit out)
@@ -59,11 +63,13 @@ pub fn Replica.beat(edit self, edit out: Outbox) {
 }
 
 fn Replica.hear(edit self, from: ReplicaId, message: PeerMessage, edit out: Outbox) {
+  claim @sent_truly(old out, out)
+
   match message {
     :heartbeat => @answer_heartbeat(from, edit out)
     :alive => @resend_missing(from, edit out)
     :append(key, position, operations) => @append(key, position, operations, edit out)
-    :stored(log_sizes) => for (key, size) in log_sizes { @confirm(from, key, size, edit out) }
+    :stored(log_sizes) => @confirm_all(from, log_sizes, edit out)
     :complaint => @count_complaint(from, edit out)
     :report(report) => @collect_report(from, report, edit out)
     :start(logs) => @follow(logs, edit out)
@@ -75,6 +81,15 @@ fn Replica.send(self, to: ReplicaId, message: PeerMessage, edit out: Outbox) {
 }
 
 fn Replica.broadcast(self, message: PeerMessage, edit out: Outbox) {
+  claim only_adds(
+    old out,
+    out,
+    packet => packet is :to_replica(_, :peer(from, view, body))
+      and from == @id
+      and view == @view
+      and identical(body, message),
+  )
+
   for to in 0..Int(@cluster.size) {
     if to != @id { @send(to, message, edit out) }
   }
@@ -82,6 +97,8 @@ fn Replica.broadcast(self, message: PeerMessage, edit out: Outbox) {
 
 // The quick path. The leader and its followers do the same, and say nothing to each other.
 fn Replica.file(edit self, update: Update, edit out: Outbox) {
+  claim @sent_truly(old out, out)
+
   // The new leader may already have this replica's report, and would never learn of the update.
   if @role is :joining | :gathering(_) { return }
 
@@ -92,6 +109,8 @@ fn Replica.file(edit self, update: Update, edit out: Outbox) {
 // The slow path. A read goes in the log too: that a majority then stores it shows that this replica
 // was still the leader after the read began.
 fn Replica.order(edit self, operation: Operation, edit out: Outbox) {
+  claim @sent_truly(old out, out)
+
   :leading(progress) = edit @role else return
   key = operation.request.key()
   edit record = @records.get_or_insert(key, Record())
@@ -110,6 +129,8 @@ fn Replica.order(edit self, operation: Operation, edit out: Outbox) {
 }
 
 fn Replica.append(edit self, key: Key, position: Size, operations: [Operation], edit out: Outbox) {
+  claim @sent_truly(old out, out)
+
   if @role is not :following { return }
 
   edit record = @records.get_or_insert(key, Record())
@@ -122,7 +143,20 @@ fn Replica.append(edit self, key: Key, position: Size, operations: [Operation], 
   @send(@cluster.leader_of(@view), :stored([(key, size)]), edit out)
 }
 
+fn Replica.confirm_all(edit self, follower: ReplicaId, log_sizes: [(Key, Size)], edit out: Outbox) {
+  claim @sent_truly(old out, out)
+
+  for (key, size) in log_sizes {
+    invariant @sent_truly(old out, out) and (old self).only_commits_in(self)
+
+    @confirm(follower, key, size, edit out)
+  }
+}
+
 fn Replica.confirm(edit self, follower: ReplicaId, key: Key, stored: Size, edit out: Outbox) {
+  claim (old self).only_commits_in(self)
+  claim @sent_truly(old out, out)
+
   :leading(progress) = edit @role else return
   log_size = @records[key].log.size
   was_committed = progress.committed(key, log_size)
@@ -132,18 +166,33 @@ fn Replica.confirm(edit self, follower: ReplicaId, key: Key, stored: Size, edit 
 
 // Sends the answers that are owed for the committed part of `key`'s log, from position `first` on.
 fn Replica.answer_committed(edit self, key: Key, first: Size, edit out: Outbox) {
+  claim (old self).only_commits_in(self)
+  claim every replica: Int {
+    every other: Key {
+      @confirmed(replica, other) == (old self).confirmed(replica, other)
+    }
+  }
+
+  claim @sent_truly(old out, out)
+
   :leading(progress) = edit @role else return
   log = @records[key].log
   for position in first..progress.committed(key, log.size) {
+    invariant (old self).sent_truly(old out, out)
+    invariant old @role is :leading(was) and progress.knows_the_same_as(was)
+
     operation = log[position]
     if progress.settle(operation.id) {
       answer = answer_after(log[..position], operation.request)
+      prove (old self).can_answer(key, position, operation.id, answer)
       out.packets.push(:to_sender(operation.id, :answered(@view, answer)))
     }
   }
 }
 
 fn Replica.resend_missing(self, follower: ReplicaId, edit out: Outbox) {
+  claim @sent_truly(old out, out)
+
   :leading(progress) = @role else return
   for key, stored in progress.lagging_logs(follower) {
     @send(follower, :append(key, stored, copy @records[key].log[stored..]), edit out)

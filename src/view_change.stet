@@ -6,6 +6,7 @@ const beats_before_complaint = 4
 
 // Forgets all that a crash loses. A leader has lost track of its followers, so it stands down.
 pub fn Replica.restart(edit self, edit out: Outbox) {
+  claim @sent_truly(old out, out)
   claim if (old self).leads(old @view) { @view == old @view + 1 } else { @view == old @view }
 
   @trust_leader()
@@ -43,6 +44,7 @@ fn Replica.count_complaint(edit self, from: ReplicaId, edit out: Outbox) {
 // From here on, this replica stores nothing for an earlier view.
 fn Replica.enter_view(edit self, view: View, edit out: Outbox) {
   proved require view > @view
+  claim @only_called_out(old out, out)
 
   @trust_leader()
   @view = view
@@ -57,6 +59,8 @@ fn Replica.enter_view(edit self, view: View, edit out: Outbox) {
 }
 
 fn Replica.collect_report(edit self, from: ReplicaId, report: Report, edit out: Outbox) {
+  claim @sent_truly(old out, out)
+
   if @role is :leading(_) {
     @send(from, :start(@logs()), edit out)
   } else if edit @role is :gathering(reports) {
@@ -67,6 +71,7 @@ fn Replica.collect_report(edit self, from: ReplicaId, report: Report, edit out: 
 
 fn Replica.take_over(edit self, reports: Map<ReplicaId, Report>, edit out: Outbox) {
   proved require @role is :gathering(_)
+  claim @sent_truly(old out, out)
 
   reporters = reports.keys().sorted()
   out.decisions.push(:took_over(@view, reporters))
@@ -108,6 +113,8 @@ fn describe_rebuild(
 }
 
 fn Replica.follow(edit self, logs: Map<Key, List<Operation>>, edit out: Outbox) {
+  claim @sent_truly(old out, out)
+
   // A repeat must not wipe what has been filed since.
   if @role is not :joining { return }
 
@@ -123,11 +130,17 @@ fn Replica.start_view(edit self, logs: Map<Key, List<Operation>>, take role: Rol
     role is :following
   }
 
+  claim every key: Key {
+    @record(key).log == log_in(logs, key) and @record(key).arrivals.is_empty()
+  }
+
   @records = Map.of_pairs(logs.map((key, log) => (key, Record(log))))
   @active_view = @view
   @role = role
 }
 
 fn Replica.logs(self) -> Map<Key, List<Operation>> {
+  claim every key: Key { log_in(result, key) == @record(key).log }
+
   Map.of_pairs(@records.map((key, record) => (key, record.log)))
 }
