@@ -31,6 +31,12 @@ pub spec fn Progress.knows_the_same_as(self, other: Progress) -> Bool {
 }
 
 pub fn Progress.new(cluster: Cluster, leader: ReplicaId) -> Progress {
+  claim every replica: Int {
+    every key: Key {
+      every size: Int { result.confirmed(replica, key, size) == size }
+    }
+  }
+
   Progress { cluster, leader, behind: List.filled(cluster.size, Map<Key, Size>()) }
 }
 

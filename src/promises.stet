@@ -124,3 +124,51 @@ spec fn Replica.only_commits_in(self, later: Replica) -> Bool {
     }
   }
 }
+
+// The reports that it has gathered for its view, or that it started the view from.
+pub spec fn Replica.reports(self) -> Map<ReplicaId, Report> {
+  if @role is :gathering(reports) { reports } else { @started_from }
+}
+
+pub spec fn latest_view(reports: Map<ReplicaId, Report>) -> View {
+  claim every _, report in reports { report.active_view <= result }
+  claim reports.is_empty() or any _, report in reports { report.active_view == result }
+
+  reports.entry_list().map(entry => entry.value.active_view).max() else 0
+}
+
+// A replica's copy of a record, which is empty unless it reported from the latest view.
+pub spec fn copy_in(reports: Map<ReplicaId, Report>, replica: Int, key: Key) -> Record {
+  if reports.get(replica) is some(report) and report.active_view == latest_view(reports) {
+    record_in(report.records, key)
+  } else {
+    Record.empty()
+  }
+}
+
+pub spec fn copies_in(cluster: Cluster, reports: Map<ReplicaId, Report>, key: Key) -> [Record] {
+  range_list(0, cluster.size).map(replica => copy_in(reports, replica, key))
+}
+
+// This leader has just rebuilt every record from a majority's reports, and knows of no follower
+// that has any of it.
+pub spec fn Replica.has_recovered(self) -> Bool {
+  2 * @reports().size > @cluster.size and every key: Key {
+    recovery.is_rebuilt(@cluster, copies_in(@cluster, @reports(), key), @record(key).log)
+      and @record(key).arrivals.is_empty()
+      and every replica in 0..Int(@cluster.size) { replica == @id or @confirmed(replica, key) == 0 }
+  }
+}
+
+proof fn unreported_record_is_empty(cluster: Cluster, reports: Map<ReplicaId, Report>, key: Key) {
+  require every _, report in reports {
+    report.active_view < latest_view(reports) or not report.records.has(key)
+  }
+
+  claim recovery.is_rebuilt(cluster, copies_in(cluster, reports, key), [])
+
+  spec copies = copies_in(cluster, reports, key)
+  prove every at in 0..copies.size { identical(copies[at], Record.empty()) }
+  prove copies[0].log.is_empty()
+  prove every id: Id { recovery.holders(copies, id) == 0 }
+}

@@ -26,6 +26,37 @@ pub spec fn outranks(cluster: Cluster, copies: [Record], first: Id, second: Id) 
   }
 }
 
+// All that `rebuild` promises of the log that it returns.
+pub spec fn is_rebuilt(cluster: Cluster, copies: [Record], log: [Operation]) -> Bool {
+  keeps_longest_log = copies.is_empty() or any longest in copies {
+    longest.log.is_prefix_of(log) and every record in copies { record.log.size <= longest.log.size }
+  }
+
+  keeps_what_may_have_a_receipt = every id: Id {
+    if holders(copies, id) > cluster.spare() { includes(log, id) }
+  }
+
+  goes_by_rank = every first: Id {
+    every second: Id {
+      if outranks(cluster, copies, first, second)
+          and every record in copies { not includes(record.log, second) } {
+        precedes(log, first, second)
+      }
+    }
+  }
+
+  makes_nothing_up = every operation in log {
+    any record in copies { record.holds(operation) }
+  }
+
+  repeats_nothing = has_no_repeats(log) or any record in copies { not has_no_repeats(record.log) }
+  keeps_longest_log
+    and keeps_what_may_have_a_receipt
+    and goes_by_rank
+    and makes_nothing_up
+    and repeats_nothing
+}
+
 // None if too few lists hold the update for it to have had a quick receipt.
 fn rank(cluster: Cluster, copies: [Record], id: Id) -> Place? {
   claim (result is not none) == (holders(copies, id) > cluster.spare())
@@ -94,30 +125,7 @@ fn surviving_arrivals(cluster: Cluster, copies: [Record]) -> List<Ranked> {
 // Returns the record's new log. `copies` has an entry for each replica. It's empty for one that
 // hasn't reported, or that missed the latest view, so all the logs come from the same leader.
 pub fn rebuild(cluster: Cluster, copies: [Record]) -> List<Operation> {
-  claim copies.is_empty() or any longest in copies {
-    longest.log.is_prefix_of(result)
-      and every record in copies { record.log.size <= longest.log.size }
-  }
-
-  // It makes nothing up, and orders nothing a second time.
-  claim every operation in result {
-    any record in copies { record.holds(operation) }
-  }
-
-  claim if every record in copies { has_no_repeats(record.log) } { has_no_repeats(result) }
-
-  claim every id: Id {
-    if holders(copies, id) > cluster.spare() { includes(result, id) }
-  }
-
-  claim every first: Id {
-    every second: Id {
-      if outranks(cluster, copies, first, second)
-          and every record in copies { not includes(record.log, second) } {
-        precedes(result, first, second)
-      }
-    }
-  }
+  claim is_rebuilt(cluster, copies, result)
 
   longest = copies.max_by(record => record.log.size) else return []
 

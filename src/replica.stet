@@ -27,6 +27,8 @@ pub type Replica {
   role: Role,
   quiet_beats: Size = 0,  // since it last heard from the leader
   complainers: Set<ReplicaId> = Set(),
+
+  started_from: ProofOnly<Map<ReplicaId, Report>> = proof_only(Map()),  // see `reports`
 }
   claim @active_view <= @view
   claim (@role is :following | :leading(_)) == (@active_view == @view)

@@ -71,29 +71,91 @@ fn Replica.collect_report(edit self, from: ReplicaId, report: Report, edit out: 
 
 fn Replica.take_over(edit self, reports: Map<ReplicaId, Report>, edit out: Outbox) {
   proved require @role is :gathering(_)
+  proved require reports.size >= @cluster.majority()
+  claim @role is :leading(_)
+    and @view == old @view
+    and identical(@reports(), reports)
+    and @has_recovered()
   claim @sent_truly(old out, out)
 
   reporters = reports.keys().sorted()
   out.decisions.push(:took_over(@view, reporters))
 
-  // The latest view began with all that was acknowledged before it, so older reports add nothing.
-  latest = reports.map((_, report) => report.active_view).max() else panic("a majority reported")
-  current = reports.filter((_, report) => report.active_view == latest)
-  var keys = Set<Key>()
-  for _, report in current { keys.extend(report.records.keys()) }
+  current = latest_reports(reports)
+  keys = keys_in(current)
+  prove every key: Key {
+    keys.has(key) or recovery.is_rebuilt(@cluster, copies_in(@cluster, reports, key), [])
+  } by {
+    if not keys.has(key) { unreported_record_is_empty(@cluster, reports, key) }
+  }
 
   var logs = Map<Key, List<Operation>>(), progress = Progress(@cluster, @id)
   for key in keys {
-    copies = List.filled_by(@cluster.size, id => current.get(id)?.records.get(key) else Record())
+    invariant progress.cluster == @cluster and progress.leader == @id
+    invariant every done: Key { logs.has(done) == (keys.has(done) and not _rest.has(done)) }
+    invariant every done, log in logs {
+      recovery.is_rebuilt(@cluster, copies_in(@cluster, reports, done), log)
+    }
+
+    invariant every done: Key {
+      every replica in 0..Int(@cluster.size) {
+        replica == @id or progress.confirmed(replica, done, log_in(logs, done).size) == 0
+      }
+    }
+
+    copies = List.filled_by(@cluster.size, id => copy_from(current, id, key))
+    prove identical(copies, copies_in(@cluster, reports, key))
     logs[key] = recovery.rebuild(@cluster, copies)
     progress.grew(key, 0)
     if describe_rebuild(key, reporters, copies, logs[key]) is some(how) { out.decisions.push(how) }
   }
 
+  @started_from = proof_only(reports)
   @start_view(logs, :leading(progress))
   for id in reporters {
     if id != @id { @send(id, :start(copy logs), edit out) }
   }
+}
+
+// The latest view began with all that was acknowledged before it, so older reports add nothing.
+fn latest_reports(reports: Map<ReplicaId, Report>) -> Map<ReplicaId, Report> {
+  claim every id: ReplicaId {
+    if reports.get(id) is some(report) and report.active_view == latest_view(reports) {
+      identical(result.get(id), reports.get(id))
+    } else {
+      not result.has(id)
+    }
+  }
+
+  latest = reports.map((_, report) => report.active_view).max() else panic("a majority reported")
+  prove latest == latest_view(reports)
+  reports.filter((_, report) => report.active_view == latest)
+}
+
+fn keys_in(reports: Map<ReplicaId, Report>) -> Set<Key> {
+  claim every _, report in reports {
+    every key, _ in report.records { result.has(key) }
+  }
+
+  var keys = Set<Key>()
+  for _, report in reports {
+    invariant every id, seen in reports {
+      _rest.has(id) or every key, _ in seen.records { keys.has(key) }
+    }
+
+    keys.extend(report.records.keys())
+  }
+
+  keys
+}
+
+fn copy_from(reports: Map<ReplicaId, Report>, id: ReplicaId, key: Key) -> Record {
+  claim identical(
+    result,
+    if reports.get(id) is some(report) { record_in(report.records, key) } else { Record.empty() },
+  )
+
+  reports.get(id)?.records.get(key) else Record()
 }
 
 // Shows only the updates that weren't in any log, and is none if the lists held no such update.
