@@ -115,3 +115,14 @@ proof fn sorted_item_bounds_count(sizes: [Size], index: Int, least: Int) {
     prove sizes[..index + 1].count(each => each >= least) == 0
   }
 }
+
+pub proof fn Progress.majority_stays(self, later: Progress, key: Key, log_size: Int, size: Int) {
+  require later.cluster == @cluster
+  require every replica in 0..Int(@cluster.size) {
+    if @confirmed(replica, key, log_size) >= size {
+      later.confirmed(replica, key, log_size) >= size
+    }
+  }
+
+  claim if @has_majority(key, log_size, size) { later.has_majority(key, log_size, size) }
+}

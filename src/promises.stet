@@ -12,6 +12,12 @@ pub spec fn Replica.is_active(self) -> Bool { @active_view == @view }
 
 pub spec fn Replica.leads(self, view: View) -> Bool { @cluster.leader_of(view) == @id }
 
+pub spec fn Replica.is_new(self, cluster: Cluster, id: Int) -> Bool {
+  @cluster == cluster and @id == id and @view == 0 and every key: Key {
+    identical(@record(key), Record.empty()) and every replica: Int { @confirmed(replica, key) == 0 }
+  }
+}
+
 // Views only go up. Within one, records only grow. Once a replica has moved on to a later view,
 // which it must before it reports for it, it stores nothing more and joins no earlier one.
 pub spec fn Replica.moves_on_to(self, later: Replica) -> Bool {
@@ -118,6 +124,8 @@ spec fn Replica.only_called_out(self, was: Outbox, now: Outbox) -> Bool {
 
 // Nothing has changed, except that more may be committed.
 spec fn Replica.only_commits_in(self, later: Replica) -> Bool {
+  if @role is not :leading(_) { return identical(later, self) }
+
   identical(later, Replica { ..self, role: later.role }) and every key: Key {
     every size in 0..=@record(key).log.size {
       if @has_committed(key, size) { later.has_committed(key, size) }
@@ -153,10 +161,112 @@ pub spec fn copies_in(cluster: Cluster, reports: Map<ReplicaId, Report>, key: Ke
 // This leader has just rebuilt every record from a majority's reports, and knows of no follower
 // that has any of it.
 pub spec fn Replica.has_recovered(self) -> Bool {
-  2 * @reports().size > @cluster.size and every key: Key {
-    recovery.is_rebuilt(@cluster, copies_in(@cluster, @reports(), key), @record(key).log)
-      and @record(key).arrivals.is_empty()
-      and every replica in 0..Int(@cluster.size) { replica == @id or @confirmed(replica, key) == 0 }
+  2 * @reports().size > @cluster.size
+    and every from, _ in @reports() { from < @cluster.size }
+    and every key: Key {
+      recovery.is_rebuilt(@cluster, copies_in(@cluster, @reports(), key), @record(key).log)
+        and @record(key).arrivals.is_empty()
+        and every replica in 0..Int(@cluster.size) {
+          replica == @id or @confirmed(replica, key) == 0
+        }
+    }
+}
+
+// All that changed in a step is owed to its input, which is none for a beat or a restart. A message
+// from another replica only counts in the view that it was sent in.
+pub spec fn Replica.learned_only(self, input: ToReplica?, later: Replica) -> Bool {
+  if not @gathered_only(input, later) { return false }
+  if later.active_view != @active_view { return later.was_started_by(input) }
+
+  every key: Key {
+    @stored_only(input, later, key)
+      and @logged_only(input, later, key)
+      and @counted_only(input, later, key)
+  }
+}
+
+// What another replica said, if that's the input and it was said in `view`.
+pub spec fn said_in(view: View, input: ToReplica?) -> PeerMessage? {
+  if input is some(:peer(_, sent_in, message)) and sent_in == view { message } else { none }
+}
+
+pub spec fn is_from(replica: Int, input: ToReplica?) -> Bool {
+  input is some(:peer(from, _, _)) and from == replica
+}
+
+// The operation that a sender sent, if that's the input.
+pub spec fn asked_in(input: ToReplica?) -> Operation? {
+  match input {
+    some(:offer(update)) => update
+    some(:order(operation)) => operation
+    else => none
+  }
+}
+
+// A leader's reports are its own, and those that were sent to it for this view.
+pub spec fn Replica.gathered_only(self, input: ToReplica?, later: Replica) -> Bool {
+  if not later.leads(later.view) { return true }
+  if later.view == @view and @is_active() { return true }
+
+  every from, report in later.reports() {
+    if later.view == @view and identical(@reports().get(from), some(report)) {
+      true
+    } else if from == @id {
+      later.view > @view and @is_shown_by(report)
+    } else {
+      is_from(from, input)
+        and said_in(later.view, input) is some(:report(sent))
+        and identical(sent, report)
+    }
+  }
+}
+
+// A leader starts its view by recovering, and a follower by taking that leader's logs.
+pub spec fn Replica.was_started_by(self, input: ToReplica?) -> Bool {
+  if not @is_active() { return false }
+  if @leads(@view) { return @has_recovered() }
+
+  said_in(@view, input) is some(:start(logs)) and every key: Key {
+    @record(key).log == log_in(logs, key) and @record(key).arrivals.is_empty()
+  }
+}
+
+// A record gains nothing but a sender's operation on that record, or what the leader appended.
+pub spec fn Replica.stored_only(self, input: ToReplica?, later: Replica, key: Key) -> Bool {
+  every operation: Operation {
+    if later.record(key).holds(operation) and not @record(key).holds(operation) {
+      (asked_in(input) == operation and operation.request.key() == key)
+        or (said_in(@active_view, input) is some(:append(to, _, added))
+          and to == key
+          and added.has(operation))
+    }
+  }
+}
+
+// A leader's log only grows when it's asked to order something on that record. A follower's only
+// grows by its leader's entries, at the leader's positions.
+pub spec fn Replica.logged_only(self, input: ToReplica?, later: Replica, key: Key) -> Bool {
+  was = @record(key).log
+  now = later.record(key).log
+  if now == was { return true }
+  if @leads(@active_view) {
+    return input is some(:order(operation)) and operation.request.key() == key
+  }
+
+  said_in(@active_view, input) is some(:append(to, position, added))
+    and to == key
+    and position <= was.size <= position + added.size
+    and now == was + added[was.size - position..]
+}
+
+// A leader believes that a follower has no more of a log than that follower has said.
+pub spec fn Replica.counted_only(self, input: ToReplica?, later: Replica, key: Key) -> Bool {
+  every replica in 0..Int(@cluster.size) {
+    if replica != @id and later.confirmed(replica, key) > @confirmed(replica, key) {
+      is_from(replica, input)
+        and said_in(@active_view, input) is some(:stored(sizes))
+        and any entry in sizes { entry.0 == key and entry.1 >= later.confirmed(replica, key) }
+    }
   }
 }
 

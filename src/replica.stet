@@ -30,18 +30,32 @@ pub type Replica {
 
   started_from: ProofOnly<Map<ReplicaId, Report>> = proof_only(Map()),  // see `reports`
 }
-  claim @active_view <= @view
+  claim @id < @cluster.size and @active_view <= @view
+  claim if @role is :gathering(reports) {
+    every from, _ in reports { from < @cluster.size }
+  }
   claim (@role is :following | :leading(_)) == (@active_view == @view)
   claim (@role is :leading(_) | :gathering(_)) == (@cluster.leader_of(@view) == @id)
   claim if @role is :leading(progress) { progress.cluster == @cluster and progress.leader == @id }
   claim every method { (old self).moves_on_to(self) }
 
 pub fn Replica.new(cluster: Cluster, id: ReplicaId) -> Replica {
+  require id < cluster.size
+  claim result.is_new(cluster, id)
+
   role: Role = if cluster.leader_of(0) == id { :leading(Progress(cluster, id)) } else { :following }
   Replica { cluster, id, role }
 }
 
 pub fn Replica.receive(edit self, message: ToReplica, edit out: Outbox) {
+  require if message is :peer(from, _, _) { from != @id and from < @cluster.size }
+  claim (old self).learned_only(message, self)
+
+  // A message from an earlier view changes nothing, and gets no reply.
+  claim if message is :peer(_, view, _) and view < old @view {
+    identical(self, old self) and identical(out, old out)
+  }
+
   claim @sent_truly(old out, out)
 
   match message {
@@ -56,6 +70,7 @@ pub fn Replica.receive(edit self, message: ToReplica, edit out: Outbox) {
 
 // To be called at a steady rate.
 pub fn Replica.beat(edit self, edit out: Outbox) {
+  claim (old self).learned_only(none, self)
   claim @sent_truly(old out, out)
 
   match @role {
@@ -65,6 +80,8 @@ pub fn Replica.beat(edit self, edit out: Outbox) {
 }
 
 fn Replica.hear(edit self, from: ReplicaId, message: PeerMessage, edit out: Outbox) {
+  proved require from != @id and from < @cluster.size
+  claim (old self).learned_only(:peer(from, old @view, message), self)
   claim @sent_truly(old out, out)
 
   match message {
@@ -99,6 +116,7 @@ fn Replica.broadcast(self, message: PeerMessage, edit out: Outbox) {
 
 // The quick path. The leader and its followers do the same, and say nothing to each other.
 fn Replica.file(edit self, update: Update, edit out: Outbox) {
+  claim (old self).learned_only(:offer(update), self)
   claim @sent_truly(old out, out)
 
   // The new leader may already have this replica's report, and would never learn of the update.
@@ -111,6 +129,7 @@ fn Replica.file(edit self, update: Update, edit out: Outbox) {
 // The slow path. A read goes in the log too: that a majority then stores it shows that this replica
 // was still the leader after the read began.
 fn Replica.order(edit self, operation: Operation, edit out: Outbox) {
+  claim (old self).learned_only(:order(operation), self)
   claim @sent_truly(old out, out)
 
   :leading(progress) = edit @role else return
@@ -146,10 +165,18 @@ fn Replica.append(edit self, key: Key, position: Size, operations: [Operation], 
 }
 
 fn Replica.confirm_all(edit self, follower: ReplicaId, log_sizes: [(Key, Size)], edit out: Outbox) {
+  claim (old self).only_commits_in(self)
+  claim every key: Key {
+    (old self).counted_only(:peer(follower, @view, :stored(log_sizes)), self, key)
+  }
+
   claim @sent_truly(old out, out)
 
   for (key, size) in log_sizes {
     invariant @sent_truly(old out, out) and (old self).only_commits_in(self)
+    invariant every other: Key {
+      (old self).counted_only(:peer(follower, @view, :stored(log_sizes)), self, other)
+    }
 
     @confirm(follower, key, size, edit out)
   }
@@ -162,7 +189,18 @@ fn Replica.confirm(edit self, follower: ReplicaId, key: Key, stored: Size, edit 
   :leading(progress) = edit @role else return
   log_size = @records[key].log.size
   was_committed = progress.committed(key, log_size)
+  spec before = progress
   progress.confirm(follower, key, stored, log_size)
+  prove every other: Key {
+    every size in 0..=(old self).record(other).log.size {
+      if before.has_majority(other, (old self).record(other).log.size, size) {
+        progress.has_majority(other, (old self).record(other).log.size, size)
+      }
+    }
+  } by {
+    before.majority_stays(progress, other, (old self).record(other).log.size, size)
+  }
+
   @answer_committed(key, was_committed, edit out)
 }
 

@@ -6,6 +6,7 @@ const beats_before_complaint = 4
 
 // Forgets all that a crash loses. A leader has lost track of its followers, so it stands down.
 pub fn Replica.restart(edit self, edit out: Outbox) {
+  claim (old self).learned_only(none, self)
   claim @sent_truly(old out, out)
   claim if (old self).leads(old @view) { @view == old @view + 1 } else { @view == old @view }
 
@@ -44,7 +45,8 @@ fn Replica.count_complaint(edit self, from: ReplicaId, edit out: Outbox) {
 // From here on, this replica stores nothing for an earlier view.
 fn Replica.enter_view(edit self, view: View, edit out: Outbox) {
   proved require view > @view
-  claim @only_called_out(old out, out)
+  claim @sent_truly(old out, out)
+  claim @cluster.size == 1 or @only_called_out(old out, out)
 
   @trust_leader()
   @view = view
@@ -59,6 +61,7 @@ fn Replica.enter_view(edit self, view: View, edit out: Outbox) {
 }
 
 fn Replica.collect_report(edit self, from: ReplicaId, report: Report, edit out: Outbox) {
+  proved require from < @cluster.size
   claim @sent_truly(old out, out)
 
   if @role is :leading(_) {
@@ -71,6 +74,7 @@ fn Replica.collect_report(edit self, from: ReplicaId, report: Report, edit out: 
 
 fn Replica.take_over(edit self, reports: Map<ReplicaId, Report>, edit out: Outbox) {
   proved require @role is :gathering(_)
+  proved require every from, _ in reports { from < @cluster.size }
   proved require reports.size >= @cluster.majority()
   claim @role is :leading(_)
     and @view == old @view
