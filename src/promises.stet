@@ -12,6 +12,18 @@ pub spec fn Replica.is_active(self) -> Bool { @active_view == @view }
 
 pub spec fn Replica.leads(self, view: View) -> Bool { @cluster.leader_of(view) == @id }
 
+// All that one step may do, given its input, and the packets that it may send. safety.stet proves
+// the cluster's rules from this alone.
+pub spec fn Replica.can_become(self, later: Replica, input: ToReplica?, packets: [Packet]) -> Bool {
+  @moves_on_to(later)
+    and @learned_only(input, later)
+    and every packet in packets { later.stands_behind(packet) }
+}
+
+spec fn sent_since(was: Outbox, now: Outbox) -> [Packet] {
+  now.packets[min(was.packets.size, now.packets.size)..]
+}
+
 pub spec fn Replica.is_new(self, cluster: Cluster, id: Int) -> Bool {
   @cluster == cluster and @id == id and @view == 0 and every key: Key {
     identical(@record(key), Record.empty()) and every replica: Int { @confirmed(replica, key) == 0 }
@@ -236,9 +248,9 @@ pub spec fn Replica.stored_only(self, input: ToReplica?, later: Replica, key: Ke
   every operation: Operation {
     if later.record(key).holds(operation) and not @record(key).holds(operation) {
       (asked_in(input) == operation and operation.request.key() == key)
-        or (said_in(@active_view, input) is some(:append(to, _, added))
+        or (said_in(@active_view, input) is some(:append(to, _, entries))
           and to == key
-          and added.has(operation))
+          and entries.has(operation))
     }
   }
 }
@@ -253,10 +265,10 @@ pub spec fn Replica.logged_only(self, input: ToReplica?, later: Replica, key: Ke
     return input is some(:order(operation)) and operation.request.key() == key
   }
 
-  said_in(@active_view, input) is some(:append(to, position, added))
+  said_in(@active_view, input) is some(:append(to, position, entries))
     and to == key
-    and position <= was.size <= position + added.size
-    and now == was + added[was.size - position..]
+    and position <= was.size <= position + entries.size
+    and now == was + entries[was.size - position..]
 }
 
 // A leader believes that a follower has no more of a log than that follower has said.

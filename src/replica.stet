@@ -49,7 +49,7 @@ pub fn Replica.new(cluster: Cluster, id: ReplicaId) -> Replica {
 
 pub fn Replica.receive(edit self, message: ToReplica, edit out: Outbox) {
   require if message is :peer(from, _, _) { from != @id and from < @cluster.size }
-  claim (old self).learned_only(message, self)
+  claim (old self).can_become(self, message, sent_since(old out, out))
 
   // A message from an earlier view changes nothing, and gets no reply.
   claim if message is :peer(_, view, _) and view < old @view {
@@ -70,7 +70,7 @@ pub fn Replica.receive(edit self, message: ToReplica, edit out: Outbox) {
 
 // To be called at a steady rate.
 pub fn Replica.beat(edit self, edit out: Outbox) {
-  claim (old self).learned_only(none, self)
+  claim (old self).can_become(self, none, sent_since(old out, out))
   claim @sent_truly(old out, out)
 
   match @role {

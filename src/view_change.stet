@@ -6,7 +6,7 @@ const beats_before_complaint = 4
 
 // Forgets all that a crash loses. A leader has lost track of its followers, so it stands down.
 pub fn Replica.restart(edit self, edit out: Outbox) {
-  claim (old self).learned_only(none, self)
+  claim (old self).can_become(self, none, sent_since(old out, out))
   claim @sent_truly(old out, out)
   claim if (old self).leads(old @view) { @view == old @view + 1 } else { @view == old @view }
 

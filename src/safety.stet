@@ -1,0 +1,85 @@
+// The rules of NOTES.md, proved for a whole cluster. None of this is built into the program.
+//
+// A Run is anything that replicas can do between them, if each step is one that `can_become`
+// allows. That's proved of `receive`, `beat` and `restart`. The network may lose, repeat, delay or
+// misdeliver any packet, but it can't make one up. A crashed replica just takes no steps.
+part proofs/runs
+
+import ./advice { Id, Key, Operation, Request }
+import ./protocol { Packet, Report, ToReplica }
+import ./quorum { Cluster, View }
+import ./record { Record }
+import ./replica { Replica, asked_in, copies_in, copy_in, latest_view, record_in }
+
+// What one replica did at one time: what it was given, what it became and what it sent. If the
+// input is from another replica, `cause` is the time when that one sent it.
+pub spec data Turn { input: ToReplica?, cause: Int, state: Replica, packets: List<Packet> }
+
+// What an operation asks for, and when its sender first sent it.
+pub spec data Call { request: Request, sent_at: Int }
+
+// `turns` has a row for each time, with a turn for each replica.
+pub spec data Run { cluster: Cluster, calls: SpecMap<Id, Call>, turns: List<List<Turn>> }
+  where turns.size > 0 and every row in turns { row.size == cluster.size }
+
+pub spec fn Run.has(self, id: Int, time: Int) -> Bool {
+  0 <= id < @cluster.size and 0 <= time < @turns.size
+}
+
+pub spec fn Run.turn(self, id: Int, time: Int) -> Turn {
+  require @has(id, time)
+
+  @turns[time][id]
+}
+
+pub spec fn Run.state(self, id: Int, time: Int) -> Replica {
+  require @has(id, time)
+
+  @turn(id, time).state
+}
+
+pub spec fn Run.was_sent(self, operation: Operation, by: Int) -> Bool {
+  @calls.get(operation.id) is some(call)
+    and call.request == operation.request
+    and call.sent_at <= by
+}
+
+pub spec fn Run.is_possible(self) -> Bool {
+  opaque
+
+  every time in 0..@turns.size {
+    every id in 0..Int(@cluster.size) { @is_possible_turn(id, time) }
+  }
+}
+
+pub spec fn Run.is_possible_turn(self, id: Int, time: Int) -> Bool {
+  require @has(id, time)
+
+  turn = @turn(id, time)
+  if time == 0 {
+    return turn.state.is_new(@cluster, id) and turn.packets.is_empty()
+  }
+
+  @state(id, time - 1).can_become(turn.state, turn.input, turn.packets) and match turn.input {
+    none => true
+    some(:offer(update)) => @was_sent(update, time)
+    some(:order(operation)) => @was_sent(operation, time)
+    some(:peer(from, _, _)) => @has(from, turn.cause)
+      and turn.cause < time
+      and any packet in @turn(from, turn.cause).packets {
+        packet is :to_replica(_, message) and identical(some(message), turn.input)
+      }
+  }
+}
+
+// A replica may also sit a turn out, so the steps of a Run needn't be in time with each other.
+pub proof fn replica_may_wait(replica: Replica) { claim replica.can_become(replica, none, []) }
+
+// A record only ever holds operations on that record, just as their senders sent them.
+pub proof fn nothing_is_made_up(run: Run, id: Int, time: Int, key: Key, operation: Operation) {
+  require run.is_possible() and run.has(id, time)
+  require run.state(id, time).record(key).holds(operation)
+  claim run.was_sent(operation, time) and operation.request.key() == key
+
+  was_sent_before(run, id, time, key, operation)
+}
