@@ -3,12 +3,12 @@
 // A Run is anything that replicas can do between them, if each step is one that `can_become`
 // allows. That's proved of `receive`, `beat` and `restart`. The network may lose, repeat, delay or
 // misdeliver any packet, but it can't make one up. A crashed replica just takes no steps.
-part proofs/runs
+part proofs/runs, proofs/logs
 
 import ./advice { Id, Key, Operation, Request }
 import ./protocol { Packet, Report, ToReplica }
 import ./quorum { Cluster, View }
-import ./record { Record }
+import ./record { Record, has_no_repeats }
 import ./replica { Replica, asked_in, copies_in, copy_in, latest_view, record_in }
 
 // What one replica did at one time: what it was given, what it became and what it sent. If the
@@ -82,4 +82,36 @@ pub proof fn nothing_is_made_up(run: Run, id: Int, time: Int, key: Key, operatio
   claim run.was_sent(operation, time) and operation.request.key() == key
 
   was_sent_before(run, id, time, key, operation)
+}
+
+// The last time before `end` at which the view's leader was still in it, if it ever started it.
+pub spec fn Run.last_led(self, view: View, end: Int) -> Int? {
+  require end <= @turns.size
+  claim if result is some(time) {
+    0 <= time < end and @state(@cluster.leader_of(view), time).active_view == view
+  }
+
+  if end <= 0 { return none }
+  if @state(@cluster.leader_of(view), end - 1).active_view == view { return end - 1 }
+  @last_led(view, end - 1)
+}
+
+// The order that a view gives a record, which is all that its leader ever logged.
+pub spec fn Run.order(self, view: View, key: Key) -> [Operation] {
+  opaque
+
+  time = @last_led(view, @turns.size) else return []
+  @state(@cluster.leader_of(view), time).record(key).log
+}
+
+// The replicas of one view never disagree about an order, and nothing is in an order twice.
+pub proof fn logs_follow_one_order(run: Run, id: Int, time: Int, key: Key) {
+  require run.is_possible() and run.has(id, time)
+
+  spec state = run.state(id, time)
+  claim state.record(key).log.is_prefix_of(run.order(state.active_view, key))
+  claim has_no_repeats(run.order(state.active_view, key))
+
+  log_follows_order(run, id, time, key)
+  order_has_no_repeats(run, state.active_view, key)
 }
