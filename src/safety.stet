@@ -3,11 +3,11 @@
 // A Run is anything that replicas can do between them, if each step is one that `can_become`
 // allows. That's proved of `receive`, `beat` and `restart`. The network may lose, repeat, delay or
 // misdeliver any packet, but it can't make one up. A crashed replica just takes no steps.
-part proofs/runs, proofs/logs
+part proofs/runs, proofs/logs, proofs/answers
 
-import ./advice { Id, Key, Operation, Request }
+import ./advice { Answer, Id, Key, Operation, Request, reflects }
 import ./protocol { Packet, Report, ToReplica }
-import ./quorum { Cluster, View }
+import ./quorum { Cluster, ReplicaId, View }
 import ./record { Record, has_no_repeats }
 import ./replica { Replica, asked_in, copies_in, copy_in, latest_view, record_in }
 
@@ -114,4 +114,58 @@ pub proof fn logs_follow_one_order(run: Run, id: Int, time: Int, key: Key) {
 
   log_follows_order(run, id, time, key)
   order_has_no_repeats(run, state.active_view, key)
+}
+
+// What's ahead of an operation in the order that a view gives its record.
+pub spec fn Run.ahead_of(self, operation: Operation, view: View) -> [Operation] {
+  order = @order(view, operation.request.key())
+  order[..order.find_where(each => each.id == operation.id) else order.size]
+}
+
+// At this time, this replica sent the operation's sender an answer on the slow path.
+pub spec data Reply { by: Int, at: Int, operation: Operation, view: View, answer: Answer }
+
+pub spec fn Run.gave(self, reply: Reply) -> Bool {
+  @has(reply.by, reply.at)
+    and @calls.get(reply.operation.id)?.request == reply.operation.request
+    and any packet in @turn(reply.by, reply.at).packets {
+      packet is :to_sender(id, :answered(view, answer))
+        and id == reply.operation.id
+        and view == reply.view
+        and answer == reply.answer
+    }
+}
+
+// The replica was in `view` at some time, with these operations at the start of `key`'s log.
+pub spec fn Run.stored(self, id: Int, view: View, key: Key, operations: [Operation]) -> Bool {
+  any time in 0..@turns.size {
+    @has(id, time)
+      and @state(id, time).is_active()
+      and @state(id, time).view == view
+      and operations.is_prefix_of(@state(id, time).record(key).log)
+  }
+}
+
+pub spec fn Run.majority_stored(self, view: View, key: Key, operations: [Operation]) -> Bool {
+  2 * range_list(0, @cluster.size).count(id => @stored(id, view, key, operations)) > @cluster.size
+}
+
+// An answer reflects all that's ahead of its operation. A majority stores that, and every later
+// view's log begins with it, so the answer stays true whatever fails afterwards.
+pub proof fn answers_stay_true(run: Run, reply: Reply, id: Int, time: Int) {
+  require run.is_possible() and run.gave(reply) and run.has(id, time)
+
+  spec key = reply.operation.request.key()
+  spec ahead = run.ahead_of(reply.operation, reply.view)
+  spec state = run.state(id, time)
+  claim reflects(reply.answer, ahead, reply.operation.request)
+  claim run.majority_stored(reply.view, key, ahead + [reply.operation])
+  claim if state.active_view > reply.view {
+    (ahead + [reply.operation]).is_prefix_of(state.record(key).log)
+  }
+
+  answer_was_committed(run, reply)
+  if state.active_view > reply.view {
+    committed_is_kept(run, reply.view, key, ahead + [reply.operation], id, time)
+  }
 }
