@@ -6,7 +6,7 @@
 part proofs/recovery
 
 import ./advice { Id, Operation, Update }
-import ./quorum { Cluster, Filing, Place, View }
+import ./quorum { Cluster, Filing, Grounds, Place, View, is_backed }
 import ./record { Record, has_no_repeats, includes, precedes }
 
 // How many lists have the update at all, and how many have it at `place` or before.
@@ -162,32 +162,35 @@ pub fn rebuild(cluster: Cluster, copies: [Record]) -> List<Operation> {
 pub data Witness { filing: Filing?, has_reported: Bool, copy_of_record: Record }
 
 // Ties the sender's rule to the new leader's. The `require` lines say that the reports are a
-// majority's, and true to what those replicas told the update's sender.
+// majority's, and true to what those replicas told the update's sender. proofs/receipts.stet shows
+// that they always are.
 pub proof fn quick_receipt_is_honored(
   cluster: Cluster,
   witnesses: [Witness],
   view: View,
+  grounds: Grounds,
   update: Id,
   later: Id,
+  log: [Operation],
 ) {
   require witnesses.size == cluster.size
-  require cluster.judge(witnesses.map(witness => witness.filing)) is :quick(acknowledged_in, _)
-    and acknowledged_in == view
+  require is_backed(cluster, witnesses.map(witness => witness.filing), view, grounds)
   require witnesses.count(witness => witness.has_reported) >= cluster.majority()
   require every witness in witnesses { is_faithful(witness, view, update) }
   require logs_agree(copies_from(witnesses))
+  require is_rebuilt(cluster, copies_from(witnesses), log)
 
   // Recovery keeps the update.
-  claim includes(rebuild(cluster, copies_from(witnesses)), update)
+  claim includes(log, update)
 
   // It also puts it ahead of any unordered update that was sent after its receipt.
   claim if every witness in witnesses { came_later(witness, view, later) } {
-    precedes(rebuild(cluster, copies_from(witnesses)), update, later)
+    precedes(log, update, later)
   }
 
   spec copies = copies_from(witnesses)
   if every record in copies { not includes(record.log, update) } {
-    if cluster.judge(witnesses.map(witness => witness.filing)) is :quick(_, :same_place(_, place)) {
+    if grounds is :same_place(_, place) {
       same_place_outranks(cluster, witnesses, Filing { view, place }, update, later)
     } else {
       every_replica_outranks(cluster, witnesses, view, update, later)

@@ -3,12 +3,13 @@
 // A Run is anything that replicas can do between them, if each step is one that `can_become`
 // allows. That's proved of `receive`, `beat` and `restart`. The network may lose, repeat, delay or
 // misdeliver any packet, but it can't make one up. A crashed replica just takes no steps.
-part proofs/runs, proofs/logs, proofs/answers
+part proofs/runs, proofs/logs, proofs/answers, proofs/receipts
 
 import ./advice { Answer, Id, Key, Operation, Request, reflects }
 import ./protocol { Packet, Report, ToReplica }
-import ./quorum { Cluster, ReplicaId, View }
-import ./record { Record, has_no_repeats }
+import ./quorum { Cluster, Filing, Grounds, Place, ReplicaId, View, is_backed }
+import ./record { Record, has_no_repeats, includes, precedes }
+import ./recovery { Witness, came_later, copies_from, is_faithful, quick_receipt_is_honored }
 import ./replica { Replica, asked_in, copies_in, copy_in, latest_view, record_in }
 
 // What one replica did at one time: what it was given, what it became and what it sent. If the
@@ -168,4 +169,60 @@ pub proof fn answers_stay_true(run: Run, reply: Reply, id: Int, time: Int) {
   if state.active_view > reply.view {
     committed_is_kept(run, reply.view, key, ahead + [reply.operation], id, time)
   }
+}
+
+// What a sender can be told that ends its wait. For the quick path, `filings` has an entry for each
+// replica, as in Sender.
+pub spec type Evidence = answered(Reply) | filed(filings: List<Filing?>, Grounds)
+
+// By time `at`, the replicas had sent enough for the operation's sender to have its outcome.
+pub spec data Acknowledgment { operation: Operation, view: View, at: Int, evidence: Evidence }
+
+pub spec fn Run.sent_filing(self, id: Int, time: Int, update: Id, filing: Filing) -> Bool {
+  @has(id, time) and any packet in @turn(id, time).packets {
+    packet is :to_sender(to, :filed(_, sent)) and to == update and sent == filing
+  }
+}
+
+pub spec fn Run.acknowledged(self, done: Acknowledgment) -> Bool {
+  match done.evidence {
+    :answered(reply) => @gave(reply)
+      and reply.operation == done.operation
+      and reply.view == done.view
+      and reply.at <= done.at
+    :filed(filings, grounds) => @calls.get(done.operation.id)?.request == done.operation.request
+      and filings.size == @cluster.size
+      and is_backed(@cluster, filings, done.view, grounds)
+      and every id, reply in filings {
+        if reply is some(filing) {
+          any time in 0..done.at + 1 { @sent_filing(id, time, done.operation.id, filing) }
+        }
+      }
+  }
+}
+
+pub spec fn Run.is_sent_after(self, later: Id, done: Acknowledgment) -> Bool {
+  @calls.get(later) is some(call) and call.sent_at > done.at
+}
+
+// Recovery keeps every acknowledged operation. From the view that acknowledged it on, no log puts
+// it after one that was sent later than that.
+pub proof fn acknowledgments_are_honored(
+  run: Run,
+  done: Acknowledgment,
+  later: Id,
+  id: Int,
+  time: Int,
+) {
+  require run.is_possible() and run.acknowledged(done) and run.has(id, time)
+
+  spec state = run.state(id, time)
+  spec log = state.record(done.operation.request.key()).log
+  claim if state.active_view > done.view { includes(log, done.operation.id) }
+  claim if state.active_view >= done.view and run.is_sent_after(later, done) {
+    precedes(log, done.operation.id, later)
+  }
+
+  if state.active_view > done.view { later_views_honor(run, done, later, id, time) }
+  if state.active_view == done.view { own_view_honors(run, done, later, id, time) }
 }
