@@ -226,3 +226,18 @@ pub proof fn acknowledgments_are_honored(
   if state.active_view > done.view { later_views_honor(run, done, later, id, time) }
   if state.active_view == done.view { own_view_honors(run, done, later, id, time) }
 }
+
+// A read, or a conditional change, reflects every operation on its record that was acknowledged
+// before it began.
+pub proof fn answers_are_fresh(run: Run, done: Acknowledgment, reply: Reply) {
+  require run.is_possible() and run.acknowledged(done) and run.gave(reply)
+  require run.is_sent_after(reply.operation.id, done)
+  require reply.operation.request.key() == done.operation.request.key()
+
+  spec ahead = run.ahead_of(reply.operation, reply.view)
+  claim reflects(reply.answer, ahead, reply.operation.request)
+  claim includes(ahead, done.operation.id)
+
+  answer_was_committed(run, reply)
+  committed_follows(run, done, ahead, reply.operation, reply.view)
+}

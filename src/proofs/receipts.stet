@@ -325,3 +325,95 @@ proof fn later_views_honor(run: Run, done: Acknowledgment, later: Id, id: Int, t
     prefix_keeps_order(recovered, log, done.operation.id, later)
   }
 }
+
+// The replica had reached `view` by `time`.
+spec fn Run.had_reached(self, id: Int, view: View, time: Int) -> Bool {
+  any then in 0..time + 1 { @has(id, then) and @state(id, then).view >= view }
+}
+
+spec fn Run.majority_reached(self, view: View, time: Int) -> Bool {
+  2 * range_list(0, @cluster.size).count(id => @had_reached(id, view, time)) > @cluster.size
+}
+
+// No view begins until a majority has left the earlier ones.
+proof fn majority_moves_first(run: Run, id: Int, time: Int, key: Key, by: Int) {
+  require run.is_possible() and run.has(id, time) and time <= by
+
+  spec view = run.state(id, time).active_view
+  claim run.majority_reached(view, by)
+
+  if view == 0 {
+    prove every from in 0..Int(run.cluster.size) {
+      run.has(from, 0) and run.state(from, 0).view >= 0 and run.had_reached(from, view, by)
+    }
+  } else {
+    view_has_begun(run, id, time, key)
+    spec leader = run.cluster.leader_of(view)
+    spec began = run.began_at(id, time)
+    spec reports = run.state(leader, began).reports()
+    recovers_from_one_order(run, leader, began, key)
+    reporters_are_counted(reports, run.cluster.size)
+    prove every from, report in reports { run.had_reached(from, view, by) } by {
+      prove run.state(from, run.reported_at(leader, began, from, report) + 1).view >= view
+    }
+  }
+}
+
+proof fn majority_reached_in_time(run: Run, done: Acknowledgment) {
+  require run.is_possible() and run.acknowledged(done)
+  claim run.majority_reached(done.view, done.at)
+
+  if done.evidence is :answered(reply) {
+    turn_is_possible(run, reply.by, reply.at)
+    majority_moves_first(run, reply.by, reply.at, done.key(), done.at)
+  }
+
+  spec leader = run.cluster.leader_of(done.view)
+  if done.evidence is :filed(filings, _) and filings[leader] is some(filing) {
+    filer_vouches(run, done, leader)
+    if range_list(0, done.at + 1)
+          .first_where(time => run.vouches_at(done, leader, time, filing.place))
+        is some(time) {
+      majority_moves_first(run, leader, time, done.key(), done.at)
+    }
+  }
+}
+
+// One of the majority that stores `later` had already reached the acknowledgment's view, so a
+// leader that has been replaced can't commit it.
+proof fn committed_follows(
+  run: Run,
+  done: Acknowledgment,
+  ahead: [Operation],
+  later: Operation,
+  view: View,
+) {
+  require run.is_possible() and run.acknowledged(done) and run.is_sent_after(later.id, done)
+  require run.majority_stored(view, done.key(), ahead + [later])
+  claim includes(ahead, done.operation.id)
+
+  majority_reached_in_time(run, done)
+  counts_overlap(
+    range_list(0, run.cluster.size),
+    id => run.stored(id, view, done.key(), ahead + [later]),
+    id => run.had_reached(id, done.view, done.at),
+  )
+  prove every id in 0..Int(run.cluster.size) {
+    every time in 0..run.turns.size {
+      if run.had_reached(id, done.view, done.at)
+          and run.state(id, time).is_active()
+          and (ahead + [later]).is_prefix_of(run.state(id, time).record(done.key()).log) {
+        includes(ahead, done.operation.id)
+      }
+    }
+  } by {
+    spec log = run.state(id, time).record(done.key()).log
+    prove log[ahead.size] == later and log[..ahead.size] == ahead
+    known_was_sent(run, id, time, done.key(), later.id)
+    prove every then in 0..done.at + 1 { run.state(id, then).view <= run.state(id, time).view } by {
+      moves_on(run, id, then, time)
+    }
+
+    acknowledgments_are_honored(run, done, later.id, id, time)
+  }
+}
