@@ -30,6 +30,22 @@ pub fn Request.key(self) -> Key {
   }
 }
 
+// Two requests share an order just if they're about the same thing of the same farmer's.
+pub proof fn records_are_separate(a: Request, b: Request) {
+  claim (a.key() == b.key()) == (subject_of(a) == subject_of(b))
+}
+
+// The farmer, and the field unless it's about their notes.
+spec fn subject_of(request: Request) -> (Text, Text?) {
+  match request {
+    :note(farmer, _) => (farmer, none)
+    :read_notes(farmer) => (farmer, none)
+    :set(farmer, field, _) => (farmer, field)
+    :read_field(farmer, field) => (farmer, field)
+    :change(farmer, field, _, _) => (farmer, field)
+  }
+}
+
 // A conditional change counts, since even "changed" tells its sender what the field held.
 pub fn Request.reveals_data(self) -> Bool {
   match self {

@@ -1,7 +1,7 @@
 // The rules that the sender of one operation follows, until it has an answer.
 import ./advice { Answer, Operation }
 import ./protocol { ToReplica, ToSender }
-import ./quorum { Cluster, Filing, Grounds, Shortfall, View }
+import ./quorum { Cluster, Filing, Grounds, Shortfall, View, is_backed }
 
 // Which way an operation went, and why.
 pub type Route = quick(Grounds) | slow(SlowReason)
@@ -13,8 +13,18 @@ type Phase = offering(filings: List<Filing?>) | asking_leader(SlowReason)
 
 pub type Sender { cluster: Cluster, pub readonly operation: Operation, phase: Phase }
   claim if @phase is :offering(_) { not @operation.request.reveals_data() }
+  claim if @phase is :offering(filings) { filings.size == @cluster.size }
+  claim every method { @operation == old @operation and @cluster == old @cluster }
+
+// The filing that it's counting for a replica. It counts none once it has turned to the leader.
+pub spec fn Sender.filing_of(self, replica: Int) -> Filing? {
+  if @phase is :offering(filings) and filings.get(replica) is some(filing) { filing } else { none }
+}
 
 pub fn Sender.new(cluster: Cluster, take operation: Operation) -> Sender {
+  claim result.cluster == cluster and result.operation == operation
+  claim every replica: Int { result.filing_of(replica) is none }
+
   phase: Phase = if operation.request.reveals_data() {
     :asking_leader(:reveals_data)
   } else {
@@ -28,6 +38,8 @@ pub fn Sender.new(cluster: Cluster, take operation: Operation) -> Sender {
 // which one leads.
 pub fn Sender.message(self) -> ToReplica {
   claim if @operation.request.reveals_data() { result is :order(_) }
+  claim (result is :offer(update) and update == @operation)
+    or (result is :order(operation) and operation == @operation)
 
   match @phase {
     :offering(_) => :offer(@operation)
@@ -42,7 +54,20 @@ pub fn Sender.receive(edit self, reply: ToSender) -> Outcome? {
     not @operation.request.reveals_data() and outcome.answer == :receipt
   }
 
-  claim @operation == old @operation
+  // It only counts a filing that it was sent, and only for the replica that made it.
+  claim every replica: Int {
+    @filing_of(replica) == (old self).filing_of(replica)
+      or (reply is :filed(by, filing) and by == replica and @filing_of(replica) == filing)
+  }
+
+  // An outcome is the leader's own answer, or a receipt that those filings back.
+  claim if result is some(outcome) {
+    match outcome.route {
+      :slow(_) => reply == :answered(outcome.view, outcome.answer)
+      :quick(grounds) =>
+        @phase is :offering(filings) and is_backed(@cluster, filings, outcome.view, grounds)
+    }
+  }
 
   match reply {
     :filed(replica, filing) => {
@@ -60,6 +85,8 @@ pub fn Sender.receive(edit self, reply: ToSender) -> Outcome? {
 
 // Gives up on the quick path, if the sender is still on it.
 pub fn Sender.time_out(edit self) {
+  claim @phase == old @phase or @phase is :asking_leader(_)
+
   if @phase is :offering(filings) and @cluster.judge(filings) is :short(shortfall) {
     @phase = :asking_leader(:fell_back(shortfall))
   }
