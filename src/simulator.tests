@@ -2,7 +2,7 @@ import ./advice { Answer }
 import ./audit { Violation }
 import ./helpers { note }
 import ./scenario
-import ./sender { Route }
+import ./sender { Outcome, Route }
 
 fn play(script: Str, size: u8 = 5) -> History {
   cluster = Cluster { size }
@@ -147,4 +147,16 @@ test "a recovery that loses an update is found, even if the update turns up agai
   })
 
   expect found == [:lost(2)]
+}
+
+// Makes up a receipt from view 1, for a note that no replica has seen.
+fn Simulation.forge_receipt(edit self) {
+  outcome = Outcome { answer: :receipt, route: :quick(:every_replica), view: 1 }
+  @history.calls[1] = Call { operation: note(1), sent: 0, finish: Finish { at: 0, outcome } }
+}
+
+test "a receipt from a later view is audited at each recovery after it, and at the end" {
+  expect found_after("0 crash leader", simulation => simulation.forge_receipt()) == [:lost(1)]
+  expect found_after("0 crash leader\n500 crash leader", simulation => simulation.forge_receipt())
+    == [:lost(1), :lost(1)]
 }
