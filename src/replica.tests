@@ -278,3 +278,33 @@ test "a follower that restarts keeps its view and what it stored" {
   expect bench.log(2) == [1]
   expect bench.replicas[2].records[notes_key()].arrivals.keys() == [2]
 }
+
+test "a replica that still hears the leader doesn't move on, whoever complains" {
+  var bench = Bench()
+  for id in [2, 3, 4] { bench.tell([1], :peer(id, 0, :complaint)) }
+  expect bench.replicas[1].view == 0
+}
+
+test "complaints are forgotten when the leader is heard again, and in a crash" {
+  var bench = Bench { ..Bench(), cut_off: [1] }, out = Outbox {}
+  for id in [2, 3] { bench.tell([1], :peer(id, 0, :complaint)) }
+  if each(true, false) {
+    bench.tell([1], :peer(0, 0, :heartbeat))
+  } else {
+    bench.replicas[1].restart(edit out)
+  }
+
+  bench.beat(10)
+  expect bench.replicas[1].view == 0
+
+  for id in [2, 3] { bench.tell([1], :peer(id, 0, :complaint)) }
+  expect bench.replicas[1].view == 1
+}
+
+test "a repeated request is answered again, and those behind it are not" {
+  var bench = Bench()
+  for id in [1, 2] { bench.tell([0], :order(note(id))) }
+  bench.replies.clear()
+  bench.tell([0], :order(note(1)))
+  expect bench.replies == [(Id(1), ToSender.answered(0, :receipt))]
+}

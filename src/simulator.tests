@@ -160,3 +160,9 @@ test "a receipt from a later view is audited at each recovery after it, and at t
   expect found_after("0 crash leader\n500 crash leader", simulation => simulation.forge_receipt())
     == [:lost(1), :lost(1)]
 }
+
+test "a leader that's back before anyone misses it still hands over" {
+  history = play("0 note amina rust\n20 crash leader\n21 restart all\n30 read amina notes")
+  expect history.calls[2].finish?.outcome.view == 1
+  expect history.answer(2) == :notes(["rust"])
+}

@@ -143,3 +143,8 @@ test "through fixed storms, every answer fits one order of the calls" {
 test "through any storm, every answer fits one order of the calls" (seed: Int, is_large: Bool) {
   check_storm(if is_large { 9 } else { 5 }, seed)
 }
+
+test "a cluster with no replica to spare comes through storms too" {
+  size: u8 = each(1, 2)
+  for seed in 0..100 { check_storm(size, seed) }
+}
