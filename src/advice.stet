@@ -123,6 +123,7 @@ pub fn answer_after(earlier: [Operation], request: Request) -> Answer {
 
   var contents = Contents {}
   for done, operation in earlier {
+    // Both halves of the contents follow the operations so far.
     invariant contents.notes == notes_after(earlier[..done])
     invariant contents.value == value_after(earlier[..done])
 

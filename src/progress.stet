@@ -109,6 +109,7 @@ proof fn sorted_item_bounds_count(sizes: [Size], index: Int, least: Int) {
 
   claim (sizes[index] >= least) == (sizes.count(each => each >= least) >= sizes.size - index)
 
+  // Either all from `index` on are large enough, or none up to it is.
   if sizes[index] >= least {
     prove sizes[index..].count(each => each >= least) == sizes.size - index
   } else {

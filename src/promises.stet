@@ -292,5 +292,4 @@ proof fn unreported_record_is_empty(cluster: Cluster, reports: Map<ReplicaId, Re
   spec copies = copies_in(cluster, reports, key)
   prove every at in 0..copies.size { identical(copies[at], Record.empty()) }
   prove copies[0].log.is_empty()
-  prove every id: Id { recovery.holders(copies, id) == 0 }
 }

@@ -28,12 +28,14 @@ pub type Replica {
   quiet_beats: Size = 0,  // since it last heard from the leader
   complainers: Set<ReplicaId> = Set(),
 
-  started_from: ProofOnly<Map<ReplicaId, Report>> = proof_only(Map()),  // see `reports`
+  // The reports that it last took over with, which only the claims read.
+  started_from: ProofOnly<Map<ReplicaId, Report>> = proof_only(Map()),
 }
   claim @id < @cluster.size and @active_view <= @view
   claim if @role is :gathering(reports) {
     every from, _ in reports { from < @cluster.size }
   }
+  // Its role fits its view.
   claim (@role is :following | :leading(_)) == (@active_view == @view)
   claim (@role is :leading(_) | :gathering(_)) == (@cluster.leader_of(@view) == @id)
   claim if @role is :leading(progress) { progress.cluster == @cluster and progress.leader == @id }

@@ -10,7 +10,7 @@ import ./protocol { Packet, Report, ToReplica }
 import ./quorum { Cluster, Filing, Grounds, Place, ReplicaId, View, is_backed }
 import ./record { Record, has_no_repeats, includes, precedes }
 import ./recovery { Witness, came_later, copies_from, is_faithful, quick_receipt_is_honored }
-import ./replica { Replica, asked_in, copies_in, copy_in, latest_view, record_in }
+import ./replica { Replica, copies_in, copy_in, latest_view, record_in }
 
 // What one replica did at one time: what it was given, what it became and what it sent. If the
 // input is from another replica, `cause` is the time when that one sent it.

@@ -8,6 +8,8 @@ const beats_before_complaint = 4
 pub fn Replica.restart(edit self, edit out: Outbox) {
   claim (old self).can_become(self, none, sent_since(old out, out))
   claim @sent_truly(old out, out)
+
+  // A leader calls for the next view, even if it was still gathering reports.
   claim if (old self).leads(old @view) { @view == old @view + 1 } else { @view == old @view }
 
   @trust_leader()
@@ -76,10 +78,9 @@ fn Replica.take_over(edit self, reports: Map<ReplicaId, Report>, edit out: Outbo
   proved require @role is :gathering(_)
   proved require every from, _ in reports { from < @cluster.size }
   proved require reports.size >= @cluster.majority()
-  claim @role is :leading(_)
-    and @view == old @view
-    and identical(@reports(), reports)
-    and @has_recovered()
+  claim @role is :leading(_) and @view == old @view
+  claim identical(@reports(), reports)
+  claim @has_recovered()
   claim @sent_truly(old out, out)
 
   reporters = reports.keys().sorted()

@@ -19,7 +19,6 @@ proof fn confirmed_was_stored(run: Run, leader: Int, time: Int, id: Int, key: Ke
 
   turn_is_possible(run, leader, time)
   keeps_its_name(run, leader, time)
-  prove time > 0
   spec turn = run.turn(leader, time)
   spec was = run.state(leader, time - 1)
   prove was.active_view == turn.state.active_view
@@ -28,7 +27,6 @@ proof fn confirmed_was_stored(run: Run, leader: Int, time: Int, id: Int, key: Ke
   } else {
     prove was.counted_only(turn.input, turn.state, key)
     input_was_true(run, leader, time)
-    prove size <= run.state(id, turn.cause).record(key).log.size
   }
 }
 
@@ -91,9 +89,7 @@ proof fn position_was_committed(run: Run, reply: Reply, key: Key, position: Int)
   prove log[position] == reply.operation and key == reply.operation.request.key()
   log_follows_order(run, reply.by, reply.at, key)
   order_has_no_repeats(run, reply.view, key)
-  prove run.order(reply.view, key).find_where(each => each.id == reply.operation.id) == position
   prove run.ahead_of(reply.operation, reply.view) == log[..position]
-  prove log[..position + 1] == log[..position] + [reply.operation]
   committed_was_stored(run, reply.by, reply.at, key, position + 1)
 }
 
@@ -103,7 +99,6 @@ proof fn answer_was_committed(run: Run, reply: Reply) {
 
   turn_is_possible(run, reply.by, reply.at)
   spec state = run.state(reply.by, reply.at)
-  prove state.view == reply.view
   prove every key: Key {
     every position in 0..state.record(key).log.size {
       if state.can_answer(key, position, reply.operation.id, reply.answer) {

@@ -23,19 +23,7 @@ proof fn leader_follows_order(run: Run, view: View, time: Int, key: Key) {
   claim run.state(leader, time).record(key).log.is_prefix_of(run.order(view, key))
 
   last_led_is_last(run, view, run.turns.size)
-  unfold run.order(view, key)
   if run.last_led(view, run.turns.size) is some(last) { moves_on(run, leader, time, last) }
-}
-
-proof fn append_keeps_prefix(
-  log: [Operation],
-  sent: [Operation],
-  position: Int,
-  order: [Operation],
-) {
-  require log.is_prefix_of(order) and sent.is_prefix_of(order)
-  require 0 <= position <= log.size <= sent.size
-  claim log + sent[position..][log.size - position..] == sent
 }
 
 proof fn log_follows_order(run: Run, id: Int, time: Int, key: Key) {
@@ -61,12 +49,6 @@ proof fn log_follows_order(run: Run, id: Int, time: Int, key: Key) {
       prove was.logged_only(turn.input, state, key)
       if turn.input is some(:peer(from, _, :append(_, position, _))) {
         leader_follows_order(run, view, turn.cause, key)
-        append_keeps_prefix(
-          was.record(key).log,
-          run.state(from, turn.cause).record(key).log,
-          position,
-          run.order(view, key),
-        )
       }
     }
   }
@@ -114,7 +96,6 @@ proof fn view_has_begun(run: Run, id: Int, time: Int, key: Key) {
   turn_is_possible(run, id, time)
   keeps_its_name(run, id, time)
   spec turn = run.turn(id, time)
-  prove time > 0
   if run.state(id, time - 1).active_view == turn.state.active_view {
     view_has_begun(run, id, time - 1, key)
     prove run.state(id, time - 1).record(key).log.is_prefix_of(turn.state.record(key).log)
@@ -136,7 +117,6 @@ proof fn recovers_from_one_order(run: Run, id: Int, time: Int, key: Key) {
     record.log.is_prefix_of(run.order(latest_view(reports), key))
   }
 
-  turn_is_possible(run, id, time)
   keeps_its_name(run, id, time)
   prove every from, report in reports {
     report.active_view < state.view
@@ -151,7 +131,6 @@ proof fn order_has_no_repeats(run: Run, view: View, key: Key) {
   decreases view
   claim has_no_repeats(run.order(view, key))
 
-  unfold run.order(view, key)
   spec leader = run.cluster.leader_of(view)
   if run.last_led(view, run.turns.size) is some(last) {
     spec began = if view == 0 { 0 } else { run.began_at(leader, last) }
@@ -166,7 +145,6 @@ proof fn order_has_no_repeats(run: Run, view: View, key: Key) {
     }
 
     prove has_no_repeats(run.state(leader, began).record(key).log)
-    keeps_its_name(run, leader, began)
     moves_on(run, leader, began, last)
   }
 }

@@ -52,7 +52,6 @@ proof fn filing_was_true(run: Run, done: Acknowledgment, id: Int, time: Int, fil
     and run.sent_filing(id, time, done.operation.id, filing)
   claim run.vouches_at(done, id, time, filing.place)
 
-  turn_is_possible(run, id, time)
   prove every key: Key {
     if run.state(id, time).has_filed(key, done.operation.id, filing.place) { key == done.key() }
   } by {
@@ -102,11 +101,7 @@ proof fn leader_keeps_ahead(run: Run, done: Acknowledgment, later: Id, time: Int
   prove state.record(done.key()).has_ahead(done.operation.id, later)
   keeps_its_name(run, leader, time)
   last_led_is_last(run, done.view, run.turns.size)
-  unfold run.order(done.view, done.key())
-  if run.last_led(done.view, run.turns.size) is some(last) {
-    moves_on(run, leader, time, last)
-    prove run.state(leader, last).record(done.key()).has_ahead(done.operation.id, later)
-  }
+  if run.last_led(done.view, run.turns.size) is some(last) { moves_on(run, leader, time, last) }
 }
 
 proof fn order_honors(run: Run, done: Acknowledgment, later: Id) {
@@ -129,8 +124,8 @@ proof fn order_honors(run: Run, done: Acknowledgment, later: Id) {
     leader_keeps_ahead(run, done, later, reply.at)
   }
 
+  // A quick receipt always has the leader's own filing.
   if done.evidence is :filed(filings, _) {
-    prove filings[leader]?.view == done.view
     filer_vouches(run, done, leader)
     prove every time in 0..done.at + 1 {
       if filings[leader] is some(filing) and run.vouches_at(done, leader, time, filing.place) {
@@ -152,7 +147,6 @@ proof fn own_view_honors(run: Run, done: Acknowledgment, later: Id, id: Int, tim
   if run.is_sent_after(later, done) {
     order_honors(run, done, later)
     log_follows_order(run, id, time, done.key())
-    prefix_keeps_order(log, run.order(done.view, done.key()), done.operation.id, later)
   }
 }
 
@@ -293,8 +287,6 @@ proof fn later_views_honor(run: Run, done: Acknowledgment, later: Id, id: Int, t
     answer_was_committed(run, reply)
     committed_is_kept(run, done.view, done.key(), committed, id, time)
     if run.is_sent_after(later, done) { order_honors(run, done, later) }
-    prove committed[committed.size - 1] == done.operation
-    prefix_keeps_order(committed, run.order(done.view, done.key()), done.operation.id, later)
     prefix_keeps_order(committed, log, done.operation.id, later)
   }
 
@@ -304,7 +296,6 @@ proof fn later_views_honor(run: Run, done: Acknowledgment, later: Id, id: Int, t
     spec began = run.began_at(id, time)
     spec reports = run.state(leader, began).reports()
     spec recovered = run.state(leader, began).record(done.key()).log
-    recovers_from_one_order(run, leader, began, done.key())
     if latest_view(reports) > done.view {
       prove every from, report in reports {
         if report.active_view == latest_view(reports) { run.honors(done, later, recovered) }

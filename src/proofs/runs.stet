@@ -4,13 +4,6 @@ part of safety
 proof fn turn_is_possible(run: Run, id: Int, time: Int) {
   require run.is_possible() and run.has(id, time)
   claim run.is_possible_turn(id, time)
-
-  unfold run.is_possible()
-}
-
-proof fn growth_adds_up(a: Record, b: Record, c: Record) {
-  claim if a.grows_into(b) and b.grows_into(c) { a.grows_into(c) }
-  claim if a.keeps_turns_in(b) and b.keeps_turns_in(c) { a.keeps_turns_in(c) }
 }
 
 proof fn moves_add_up(a: Replica, b: Replica, c: Replica) {
@@ -21,8 +14,6 @@ proof fn moves_add_up(a: Replica, b: Replica, c: Replica) {
     prove every key: Key {
       a.record(key).grows_into(c.record(key))
         and (not a.leads(a.view) or a.record(key).keeps_turns_in(c.record(key)))
-    } by {
-      growth_adds_up(a.record(key), b.record(key), c.record(key))
     }
   }
 }
@@ -34,7 +25,6 @@ proof fn moves_on(run: Run, id: Int, earlier: Int, time: Int) {
 
   if earlier < time {
     moves_on(run, id, earlier, time - 1)
-    turn_is_possible(run, id, time)
     moves_add_up(run.state(id, earlier), run.state(id, time - 1), run.state(id, time))
   }
 }
@@ -43,7 +33,6 @@ proof fn keeps_its_name(run: Run, id: Int, time: Int) {
   require run.is_possible() and run.has(id, time)
   claim run.state(id, time).id == id and run.state(id, time).cluster == run.cluster
 
-  turn_is_possible(run, id, 0)
   moves_on(run, id, 0, time)
 }
 
@@ -60,11 +49,7 @@ proof fn input_was_true(run: Run, id: Int, time: Int) {
       and run.state(from, turn.cause).cluster == run.cluster
   }
 
-  turn_is_possible(run, id, time)
-  if turn.input is some(:peer(from, _, _)) {
-    turn_is_possible(run, from, turn.cause)
-    keeps_its_name(run, from, turn.cause)
-  }
+  if turn.input is some(:peer(from, _, _)) { keeps_its_name(run, from, turn.cause) }
 }
 
 // At this time, the replica started a view as its leader.
@@ -97,13 +82,13 @@ proof fn report_was_true(run: Run, id: Int, time: Int, from: Int, report: Report
 
   turn_is_possible(run, id, time)
   keeps_its_name(run, id, time)
-  prove time > 0
   spec was = run.state(id, time - 1)
   spec cause = run.turn(id, time).cause
   prove was.gathered_only(run.turn(id, time).input, leader)
   if was.view == leader.view and identical(was.reports().get(from), some(report)) {
     report_was_true(run, id, time - 1, from, report)
   } else if from == id {
+    // A leader takes its own report in the step that enters the view.
     prove run.reports_at(from, time - 1, leader.view, report)
   } else {
     input_was_true(run, id, time)
