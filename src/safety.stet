@@ -126,6 +126,8 @@ pub spec fn Run.ahead_of(self, operation: Operation, view: View) -> [Operation] 
 // At this time, this replica sent the operation's sender an answer on the slow path.
 pub spec data Reply { by: Int, at: Int, operation: Operation, view: View, answer: Answer }
 
+pub spec fn Reply.key(self) -> Key { @operation.request.key() }
+
 pub spec fn Run.gave(self, reply: Reply) -> Bool {
   @has(reply.by, reply.at)
     and @calls.get(reply.operation.id)?.request == reply.operation.request
@@ -137,37 +139,37 @@ pub spec fn Run.gave(self, reply: Reply) -> Bool {
     }
 }
 
-// The replica was in `view` at some time, with these operations at the start of `key`'s log.
-pub spec fn Run.stored(self, id: Int, view: View, key: Key, operations: [Operation]) -> Bool {
-  any time in 0..@turns.size {
+// By the time of the reply, the replica had these operations at the start of the record's log, in
+// the reply's view.
+pub spec fn Run.stored(self, id: Int, reply: Reply, operations: [Operation]) -> Bool {
+  any time in 0..reply.at + 1 {
     @has(id, time)
       and @state(id, time).is_active()
-      and @state(id, time).view == view
-      and operations.is_prefix_of(@state(id, time).record(key).log)
+      and @state(id, time).view == reply.view
+      and operations.is_prefix_of(@state(id, time).record(reply.key()).log)
   }
 }
 
-pub spec fn Run.majority_stored(self, view: View, key: Key, operations: [Operation]) -> Bool {
-  2 * range_list(0, @cluster.size).count(id => @stored(id, view, key, operations)) > @cluster.size
+pub spec fn Run.majority_stored(self, reply: Reply, operations: [Operation]) -> Bool {
+  2 * range_list(0, @cluster.size).count(id => @stored(id, reply, operations)) > @cluster.size
 }
 
-// An answer reflects all that's ahead of its operation. A majority stores that, and every later
-// view's log begins with it, so the answer stays true whatever fails afterwards.
+// An answer reflects all that's ahead of its operation. It waits until a majority stores that, and
+// every later view's log begins with it, so the answer stays true whatever fails afterwards.
 pub proof fn answers_stay_true(run: Run, reply: Reply, id: Int, time: Int) {
   require run.is_possible() and run.gave(reply) and run.has(id, time)
 
-  spec key = reply.operation.request.key()
   spec ahead = run.ahead_of(reply.operation, reply.view)
   spec state = run.state(id, time)
   claim reflects(reply.answer, ahead, reply.operation.request)
-  claim run.majority_stored(reply.view, key, ahead + [reply.operation])
+  claim run.majority_stored(reply, ahead + [reply.operation])
   claim if state.active_view > reply.view {
-    (ahead + [reply.operation]).is_prefix_of(state.record(key).log)
+    (ahead + [reply.operation]).is_prefix_of(state.record(reply.key()).log)
   }
 
   answer_was_committed(run, reply)
   if state.active_view > reply.view {
-    committed_is_kept(run, reply.view, key, ahead + [reply.operation], id, time)
+    committed_is_kept(run, reply, ahead + [reply.operation], id, time)
   }
 }
 
@@ -232,12 +234,12 @@ pub proof fn acknowledgments_are_honored(
 pub proof fn answers_are_fresh(run: Run, done: Acknowledgment, reply: Reply) {
   require run.is_possible() and run.acknowledged(done) and run.gave(reply)
   require run.is_sent_after(reply.operation.id, done)
-  require reply.operation.request.key() == done.operation.request.key()
+  require reply.key() == done.operation.request.key()
 
   spec ahead = run.ahead_of(reply.operation, reply.view)
   claim reflects(reply.answer, ahead, reply.operation.request)
   claim includes(ahead, done.operation.id)
 
   answer_was_committed(run, reply)
-  committed_follows(run, done, ahead, reply.operation, reply.view)
+  committed_follows(run, done, ahead, reply)
 }

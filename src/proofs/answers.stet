@@ -1,9 +1,9 @@
 // An answer rests on a majority, which every later leader's reporters overlap.
 part of safety
 
-// The replica was in `view` at some time, with at least `size` entries in `key`'s log.
-spec fn Run.reached(self, id: Int, view: View, key: Key, size: Int) -> Bool {
-  any time in 0..@turns.size {
+// The replica was in `view` by time `by`, with at least `size` entries in `key`'s log.
+spec fn Run.reached(self, id: Int, view: View, key: Key, size: Int, by: Int) -> Bool {
+  any time in 0..by + 1 {
     @has(id, time)
       and @state(id, time).is_active()
       and @state(id, time).view == view
@@ -15,7 +15,7 @@ proof fn confirmed_was_stored(run: Run, leader: Int, time: Int, id: Int, key: Ke
   require run.is_possible() and run.has(leader, time) and run.has(id, time) and id != leader
   require 0 < size <= run.state(leader, time).confirmed(id, key)
   decreases time
-  claim run.reached(id, run.state(leader, time).active_view, key, size)
+  claim run.reached(id, run.state(leader, time).active_view, key, size, time)
 
   turn_is_possible(run, leader, time)
   keeps_its_name(run, leader, time)
@@ -30,11 +30,12 @@ proof fn confirmed_was_stored(run: Run, leader: Int, time: Int, id: Int, key: Ke
   }
 }
 
-proof fn reached_is_stored(run: Run, id: Int, view: View, key: Key, operations: [Operation]) {
-  require run.is_possible() and run.reached(id, view, key, operations.size)
-  require operations.is_prefix_of(run.order(view, key))
-  claim run.stored(id, view, key, operations)
+proof fn reached_is_stored(run: Run, id: Int, reply: Reply, operations: [Operation]) {
+  require run.is_possible() and run.reached(id, reply.view, reply.key(), operations.size, reply.at)
+  require operations.is_prefix_of(run.order(reply.view, reply.key()))
+  claim run.stored(id, reply, operations)
 
+  spec key = reply.key()
   prove every time in 0..run.turns.size {
     run.state(id, time)
       .record(key).log
@@ -44,34 +45,35 @@ proof fn reached_is_stored(run: Run, id: Int, view: View, key: Key, operations: 
   }
 }
 
-proof fn committed_was_stored(run: Run, leader: Int, time: Int, key: Key, size: Int) {
-  require run.is_possible() and run.has(leader, time)
+proof fn committed_was_stored(run: Run, reply: Reply, size: Int) {
+  require run.is_possible() and run.has(reply.by, reply.at)
 
-  spec state = run.state(leader, time)
+  spec state = run.state(reply.by, reply.at)
+  spec key = reply.key()
 
+  require state.view == reply.view
   require 0 < size <= state.record(key).log.size and state.has_committed(key, size)
 
-  claim run.majority_stored(state.view, key, state.record(key).log[..size])
+  claim run.majority_stored(reply, state.record(key).log[..size])
 
-  keeps_its_name(run, leader, time)
-  log_follows_order(run, leader, time, key)
+  keeps_its_name(run, reply.by, reply.at)
+  log_follows_order(run, reply.by, reply.at, key)
   spec operations = state.record(key).log[..size]
   prove every id in 0..Int(run.cluster.size) {
-    if state.confirmed(id, key) >= size { run.stored(id, state.view, key, operations) }
+    if state.confirmed(id, key) >= size { run.stored(id, reply, operations) }
   } by {
-    if id != leader {
-      confirmed_was_stored(run, leader, time, id, key, size)
-      reached_is_stored(run, id, state.view, key, operations)
+    if id != reply.by {
+      confirmed_was_stored(run, reply.by, reply.at, id, key, size)
+      reached_is_stored(run, id, reply, operations)
     }
   }
 }
 
 spec fn Run.has_committed(self, reply: Reply) -> Bool {
-  key = reply.operation.request.key()
   ahead = @ahead_of(reply.operation, reply.view)
   reflects(reply.answer, ahead, reply.operation.request)
-    and (ahead + [reply.operation]).is_prefix_of(@order(reply.view, key))
-    and @majority_stored(reply.view, key, ahead + [reply.operation])
+    and (ahead + [reply.operation]).is_prefix_of(@order(reply.view, reply.key()))
+    and @majority_stored(reply, ahead + [reply.operation])
 }
 
 proof fn position_was_committed(run: Run, reply: Reply, key: Key, position: Int) {
@@ -90,7 +92,7 @@ proof fn position_was_committed(run: Run, reply: Reply, key: Key, position: Int)
   log_follows_order(run, reply.by, reply.at, key)
   order_has_no_repeats(run, reply.view, key)
   prove run.ahead_of(reply.operation, reply.view) == log[..position]
-  committed_was_stored(run, reply.by, reply.at, key, position + 1)
+  committed_was_stored(run, reply, position + 1)
 }
 
 proof fn answer_was_committed(run: Run, reply: Reply) {
@@ -157,17 +159,14 @@ proof fn recovery_extends(run: Run, leader: Int, began: Int, id: Int, key: Key) 
   }
 }
 
-proof fn committed_is_kept(
-  run: Run,
-  view: View,
-  key: Key,
-  operations: [Operation],
-  id: Int,
-  time: Int,
-) {
-  require run.is_possible() and run.majority_stored(view, key, operations)
+proof fn committed_is_kept(run: Run, reply: Reply, operations: [Operation], id: Int, time: Int) {
+  spec view = reply.view
+  spec key = reply.key()
+
+  require run.is_possible() and run.majority_stored(reply, operations)
   require run.has(id, time) and run.state(id, time).active_view > view
   decreases time
+
   claim operations.is_prefix_of(run.state(id, time).record(key).log)
 
   view_has_begun(run, id, time, key)
@@ -180,21 +179,14 @@ proof fn committed_is_kept(
     prove every from, report in reports {
       if report.active_view == latest_view(reports) { operations.is_prefix_of(recovered) }
     } by {
-      committed_is_kept(
-        run,
-        view,
-        key,
-        operations,
-        from,
-        run.reported_at(leader, began, from, report),
-      )
+      committed_is_kept(run, reply, operations, from, run.reported_at(leader, began, from, report))
       recovery_extends(run, leader, began, from, key)
     }
   } else {
     reporters_are_counted(reports, run.cluster.size)
     counts_overlap(
       range_list(0, run.cluster.size),
-      from => run.stored(from, view, key, operations),
+      from => run.stored(from, reply, operations),
       from => reports.has(from),
     )
     prove every from in 0..Int(run.cluster.size) {

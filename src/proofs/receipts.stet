@@ -285,7 +285,7 @@ proof fn later_views_honor(run: Run, done: Acknowledgment, later: Id, id: Int, t
   if done.evidence is :answered(reply) {
     spec committed = run.ahead_of(done.operation, done.view) + [done.operation]
     answer_was_committed(run, reply)
-    committed_is_kept(run, done.view, done.key(), committed, id, time)
+    committed_is_kept(run, reply, committed, id, time)
     if run.is_sent_after(later, done) { order_honors(run, done, later) }
     prefix_keeps_order(committed, log, done.operation.id, later)
   }
@@ -372,21 +372,18 @@ proof fn majority_reached_in_time(run: Run, done: Acknowledgment) {
 
 // One of the majority that stores `later` had already reached the acknowledgment's view, so a
 // leader that has been replaced can't commit it.
-proof fn committed_follows(
-  run: Run,
-  done: Acknowledgment,
-  ahead: [Operation],
-  later: Operation,
-  view: View,
-) {
+proof fn committed_follows(run: Run, done: Acknowledgment, ahead: [Operation], reply: Reply) {
+  spec later = reply.operation
+
   require run.is_possible() and run.acknowledged(done) and run.is_sent_after(later.id, done)
-  require run.majority_stored(view, done.key(), ahead + [later])
+  require reply.key() == done.key() and run.majority_stored(reply, ahead + [later])
+
   claim includes(ahead, done.operation.id)
 
   majority_reached_in_time(run, done)
   counts_overlap(
     range_list(0, run.cluster.size),
-    id => run.stored(id, view, done.key(), ahead + [later]),
+    id => run.stored(id, reply, ahead + [later]),
     id => run.had_reached(id, done.view, done.at),
   )
   prove every id in 0..Int(run.cluster.size) {
