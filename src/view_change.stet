@@ -197,6 +197,9 @@ fn Replica.start_view(edit self, logs: Map<Key, List<Operation>>, take role: Rol
     role is :following
   }
 
+  claim identical(@role, role)
+    and @view == old @view
+    and identical(@started_from, old @started_from)
   claim every key: Key {
     @record(key).log == log_in(logs, key) and @record(key).arrivals.is_empty()
   }
