@@ -66,6 +66,8 @@ fn print_lines(lines: [Text]) {
 }
 
 fn main() -> u8 {
+  claim every play(_, _, _) returned exit_code { result == exit_code }
+
   options = cli.read<Options>("advice-line") catch e { return cli.report(e) }
   cluster = Cluster { size: options.replicas }
   match options.command {
