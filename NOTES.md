@@ -26,5 +26,6 @@
 
 ## Other rules
 - A crashed replica keeps its view, logs and arrival lists, as if on disk. Senders don't crash.
-- A leader that restarts doesn't resume. It calls for the next view.
+- A leader that restarts doesn't resume, even if it was still gathering reports. It calls for the
+  next view.
 - Recovery drops an update that too few lists hold to have had a receipt. Its sender asks again.

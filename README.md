@@ -72,31 +72,55 @@ whole, so 100,000 operations with 100 failures take about 15 seconds and 500 MB.
 
 ## What's proved, checked and tested
 
-**Proved,** for every cluster size:
+**Proved of a whole cluster,** in src/safety.stet. This is for every cluster size and every run of
+the replicas' real rules, whichever replicas crash and restart, and whichever packets are lost,
+repeated or delayed.
+- A read or a conditional change reflects every update to its record that was acknowledged before it
+  began.
+- Recovery keeps every acknowledged update. From the view that acknowledged it on, no replica's log
+  puts it after an operation on its record that was sent later than its receipt.
+- A slow answer is just what the operations ahead of it add up to. It isn't given until a majority
+  has stored them and it, and every later view's log begins with the same.
+- The replicas of one view agree on each record's order. Nothing is in it twice, and nothing is in
+  it that a sender didn't send for that record.
+
+**Proved of each node:**
 - A sender never offers a read or a conditional change on the quick path, and never counts one as
   quick. What may go that way is answered with a bare receipt, whatever is stored.
-- Replies add up to a quick receipt exactly when, within one view, they meet the rule above.
-- Filing an update in a record orders nothing, and a new arrival's place is after those of the
-  updates that are waiting there.
-- When a record orders a new question, every update that was filed there goes ahead of it.
-- Rebuilding a record from any majority keeps the longest log, keeps an update that had a quick
-  receipt, and puts it ahead of every unordered update that was sent after that receipt. This
-  assumes that the reports are true to what the replicas told the sender, that those replicas gave
-  the later update a later place, and that their logs came from one leader.
+- Replies add up to a quick receipt exactly when, within one view, they meet the rule above. A
+  sender only counts replies that it got, and a slow outcome is the answer that it was sent.
+- Filing an update orders nothing. Within a view, a leader's log for a record only grows when it's
+  asked to order something on that record.
+- A replica ignores a message from an earlier view. Its logs only grow within a view, and once it
+  has reported for a later view it stores nothing more for an earlier one.
+- A leader that restarts calls for the next view, even if it was still gathering reports.
+
+**Where those proofs stop.** They take it that a replica keeps its state through a crash, that the
+network doesn't forge or alter a packet, and that no two operations share an id. The simulator is
+written that way, but that's only tested. Senders aren't part of the cluster's proof, which counts
+an operation as acknowledged once the replicas have sent the replies that a sender is proved to
+need. The proofs say that no answer is wrong, and not that one is ever given, or that nothing
+panics.
 
 **Checked in every run,** by an audit of each recovery and of the final order: nothing that was
-answered is lost, repeated or put after something sent later to its record, and every answer fits
-that order.
+answered is lost, repeated, on the wrong record or put after something sent later to its record, and
+every answer fits the final order. It's proved that an audit which finds nothing means this of the
+calls and orders that it was given, and that the exit code is 1 if any audit finds something. That
+every recovery is audited, with the right calls and orders, and that the summary prints the
+findings, is tested by harming a run on purpose.
 
-**Only tested:** the protocol that joins those pieces, which is the copying of logs and the changing
-of leaders. So it's tests, and not proofs, that show that the assumptions above hold, that a read
-reflects every earlier receipt across failures, and that every operation is answered once the faults
-are mended. They play over a thousand storms of crashes, splits, loss, delay and repeats, and a
-separate model searches for an order that explains every answer. Scenario files and the printed
-timeline are only tested too.
+**Only tested:** that every operation is answered once the faults are mended, that an update is
+quick when it can be, and when a leader is replaced. The tests play over a thousand storms of
+crashes, splits, loss, delay and repeats, and a separate model searches for an order that explains
+every answer. The simulated network, scenario files and the printed timeline are only tested too.
 
 ## Where things are
 
-The nodes' rules use no clock or network: src/sender.stet, src/replica.stet and src/view_change.stet,
-built on src/quorum.stet, src/record.stet, src/progress.stet and src/recovery.stet.
-src/simulator.stet drives them over src/network.stet, and src/audit.stet checks what they did.
+The nodes' rules use no clock or network: src/sender.stet, src/replica.stet and
+src/view_change.stet, built on src/quorum.stet, src/record.stet, src/progress.stet and
+src/recovery.stet. src/simulator.stet drives them over src/network.stet, and src/audit.stet checks
+what they did.
+
+src/promises.stet says what one step of a replica may do, in `can_become`, and the replica's code is
+proved to keep to it. src/safety.stet proves the cluster's rules from that alone, with its lemmas in
+src/proofs/. So a change to the code that keeps `can_become` needs no change to those proofs.
