@@ -203,6 +203,4 @@ proof fn committed_is_kept(run: Run, reply: Reply, operations: [Operation], id: 
       recovery_extends(run, leader, began, from, key)
     }
   }
-
-  prove operations.is_prefix_of(recovered)
 }

@@ -287,7 +287,6 @@ proof fn later_views_honor(run: Run, done: Acknowledgment, later: Id, id: Int, t
     answer_was_committed(run, reply)
     committed_is_kept(run, reply, committed, id, time)
     if run.is_sent_after(later, done) { order_honors(run, done, later) }
-    prefix_keeps_order(committed, log, done.operation.id, later)
   }
 
   if done.evidence is :filed(filings, grounds) {

@@ -41,12 +41,6 @@ proof fn sorted_item_bounds_count(places: [Place], index: Int, place: Int) {
   }
 
   claim reaches(places, index, place) == (places.count(each => each <= place) > index)
-
-  if index < places.size {
-    if places[index] <= place {
-      prove places[..index + 1].count(each => each <= place) == index + 1
-    }
-  }
 }
 
 spec fn is_listed(witness: Witness, view: View, update: Id) -> Bool {
@@ -119,10 +113,6 @@ proof fn every_replica_outranks(
   if every witness in witnesses { came_later(witness, view, later) } {
     prove every place: Int {
       holders_by(copies, update, place - 1) >= holders_by(copies, later, place)
-    } by {
-      prove every record in copies {
-        not has_by(record, later, place) or has_by(record, update, place - 1)
-      }
     }
   }
 }
