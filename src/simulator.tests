@@ -72,6 +72,26 @@ test "with a replica down, crossed updates go to the leader, and the next is qui
   expect history.route(3) == :quick(:same_place(4, 2))
 }
 
+test "if every replica replied, but one from an old view, that's the reason for going slow" {
+  history = play("0 split r0\n200 lag r2 4\n200 note amina one\n201 lag r2 0\n201 note amina two")
+  expect history.route(1) == :slow(:fell_back(:views_differ))
+}
+
+// Replica 1 files the note just before it takes over, and the others just after.
+test "a leader that replied before it took over isn't called silent" {
+  history = play("""
+    0 crash r0
+    58 lag r2 19
+    58 lag r3 19
+    58 lag r4 19
+    58 note amina rust
+    58 lag r2 0
+    58 lag r3 0
+    58 lag r4 0
+    """)
+  expect history.route(1) == :slow(:fell_back(:views_differ))
+}
+
 test "the replacement keeps two receipts in order, though it got the updates the other way round" {
   history = play("""
     0 lag r1 40
