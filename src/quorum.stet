@@ -53,6 +53,31 @@ pub spec fn is_backed(cluster: Cluster, filings: [Filing?], view: View, grounds:
   }
 }
 
+// Whether the reason that the timeline gives for a verdict is a fact about the replies.
+pub spec fn is_true_of(cluster: Cluster, filings: [Filing?], verdict: Verdict) -> Bool {
+  replied = filings.count(reply => reply is not none)
+  match verdict {
+    :quick(view, :same_place(count, place)) =>
+      count == filings.count(reply => reply == Filing { view, place })
+    :quick(_, :every_replica) => replied == cluster.size and have_two(filings, each => each.place)
+    :short(:too_few(count)) => count == replied and count < cluster.large_quorum()
+    :short(:leader_silent) => every reply in filings {
+      if reply is some(filing) { filings[cluster.leader_of(filing.view)] is none }
+    }
+    :short(:views_differ) => have_two(filings, each => each.view)
+    :short(:places_differ) => replied < cluster.size and have_two(filings, each => each.place)
+  }
+}
+
+// Whether two of the replies differ in this respect.
+spec fn have_two(filings: [Filing?], respect: fn(Filing) -> Int) -> Bool {
+  any a in filings {
+    any b in filings {
+      a is some(one) and b is some(other) and respect(one) != respect(other)
+    }
+  }
+}
+
 // `filings` has an entry for each replica, which is none until it has replied.
 //
 // The leader has to be among them, since it answers questions from its own list. Open question 2 in
@@ -60,6 +85,7 @@ pub spec fn is_backed(cluster: Cluster, filings: [Filing?], view: View, grounds:
 pub fn Cluster.judge(self, filings: [Filing?]) -> Verdict {
   require filings.size == @size
   claim if result is :quick(view, grounds) { is_backed(self, filings, view, grounds) }
+  claim is_true_of(self, filings, result)
 
   // No update is sent the slow way once it has earned a quick receipt.
   claim every view: View {
