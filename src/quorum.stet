@@ -94,7 +94,6 @@ pub fn Cluster.judge(self, filings: [Filing?]) -> Verdict {
     }
   }
 
-  var shortfall = Shortfall.leader_silent
   for replica, reply in filings {
     filing = reply else continue
     if @leader_of(filing.view) != replica { continue }
@@ -104,12 +103,18 @@ pub fn Cluster.judge(self, filings: [Filing?]) -> Verdict {
       return :quick(filing.view, :same_place(agreeing, filing.place))
     }
 
-    in_view = filings.count(other => other?.view == filing.view)
-    if in_view == @size { return :quick(filing.view, :every_replica) }
-
-    shortfall = if in_view >= @large_quorum() { :places_differ } else { :views_differ }
+    if filings.all(other => other?.view == filing.view) {
+      return :quick(filing.view, :every_replica)
+    }
   }
 
-  replied = filings.count(reply => reply is not none)
-  :short(if replied < @large_quorum() { :too_few(replied) } else { shortfall })
+  :short(@shortfall(filings))
+}
+
+// Says why filings that haven't earned a quick receipt fall short.
+fn Cluster.shortfall(self, filings: [Filing?]) -> Shortfall {
+  views = filings.filter_map(reply => reply?.view)
+  if views.size < @large_quorum() { return :too_few(views.size) }
+  if views.any(view => view != views[0]) { return :views_differ }
+  if filings[@leader_of(views[0])] is none { :leader_silent } else { :places_differ }
 }
