@@ -1,7 +1,7 @@
 // The rules that the sender of one operation follows, until it has an answer.
 import ./advice { Answer, Operation }
 import ./protocol { ToReplica, ToSender }
-import ./quorum { Cluster, Filing, Grounds, Shortfall, View, is_backed }
+import ./quorum { Cluster, Filing, Grounds, Shortfall, View, is_backed, is_true_of }
 
 // Which way an operation went, and why.
 pub type Route = quick(Grounds) | slow(SlowReason)
@@ -12,7 +12,7 @@ pub data Outcome { answer: Answer, route: Route, view: View }
 type Phase = offering(filings: List<Filing?>) | asking_leader(SlowReason)
 
 pub type Sender { cluster: Cluster, pub readonly operation: Operation, phase: Phase }
-  claim if @phase is :offering(_) { not @operation.request.reveals_data() }
+  claim (@phase == :asking_leader(:reveals_data)) == @operation.request.reveals_data()
   claim if @phase is :offering(filings) { filings.size == @cluster.size }
   claim every method { @operation == old @operation and @cluster == old @cluster }
 
@@ -24,6 +24,7 @@ pub spec fn Sender.filing_of(self, replica: Int) -> Filing? {
 pub fn Sender.new(cluster: Cluster, take operation: Operation) -> Sender {
   claim result.cluster == cluster and result.operation == operation
   claim every replica: Int { result.filing_of(replica) is none }
+  claim operation.request.reveals_data() or result.phase is :offering(_)
 
   phase: Phase = if operation.request.reveals_data() {
     :asking_leader(:reveals_data)
@@ -38,6 +39,7 @@ pub fn Sender.new(cluster: Cluster, take operation: Operation) -> Sender {
 // which one leads.
 pub fn Sender.message(self) -> ToReplica {
   claim if @operation.request.reveals_data() { result is :order(_) }
+  claim if @phase is :offering(_) { result is :offer(_) }
   claim (result is :offer(update) and update == @operation)
     or (result is :order(operation) and operation == @operation)
 
@@ -63,9 +65,22 @@ pub fn Sender.receive(edit self, reply: ToSender) -> Outcome? {
   // An outcome is the leader's own answer, or a receipt that those filings back.
   claim if result is some(outcome) {
     match outcome.route {
-      :slow(_) => reply == :answered(outcome.view, outcome.answer)
-      :quick(grounds) =>
-        @phase is :offering(filings) and is_backed(@cluster, filings, outcome.view, grounds)
+      :slow(reason) =>
+        reply == :answered(outcome.view, outcome.answer) and @phase == :asking_leader(reason)
+      :quick(grounds) => @phase is :offering(filings)
+        and is_backed(@cluster, filings, outcome.view, grounds)
+        and is_true_of(@cluster, filings, :quick(outcome.view, grounds))
+    }
+  }
+
+  // No reply changes its path, and it doesn't wait on once it has what it was waiting for.
+  claim if old @phase is :offering(_) { @phase is :offering(_) } else { @phase == old @phase }
+  claim if reply is :answered(_, _) and @phase is :asking_leader(_) { result is not none }
+  claim if reply is :filed(by, filing) and @phase is :offering(filings) {
+    @filing_of(by) == filing and every view: View {
+      every grounds: Grounds {
+        if is_backed(@cluster, filings, view, grounds) { result is not none }
+      }
     }
   }
 
@@ -85,7 +100,10 @@ pub fn Sender.receive(edit self, reply: ToSender) -> Outcome? {
 
 // Gives up on the quick path, if the sender is still on it.
 pub fn Sender.time_out(edit self) {
-  claim @phase == old @phase or @phase is :asking_leader(_)
+  claim @phase == old @phase
+    or (old @phase is :offering(filings)
+      and @phase is :asking_leader(:fell_back(shortfall))
+      and is_true_of(@cluster, filings, :short(shortfall)))
 
   if @phase is :offering(filings) and @cluster.judge(filings) is :short(shortfall) {
     @phase = :asking_leader(:fell_back(shortfall))
