@@ -186,3 +186,21 @@ test "a leader that's back before anyone misses it still hands over" {
   expect history.calls[2].finish?.outcome.view == 1
   expect history.answer(2) == :notes(["rust"])
 }
+
+// In these two, the last step changes nothing, and just keeps the run going.
+test "a new leader takes hold though packets are slower than the wait for a heartbeat" {
+  script = """
+    0 lag r0 148
+    0 lag r1 148
+    0 lag r2 74
+    0 crash leader
+    148 restart all
+    148 read amina notes
+    20000 heal
+    """
+  expect play(script, 3).answer(1) == :notes([])
+}
+
+test "a question is answered through heavy jitter" {
+  expect play("0 jitter 3000\n0 read amina notes\n20000 heal").answer(1) == :notes([])
+}
