@@ -148,3 +148,47 @@ test "a cluster with no replica to spare comes through storms too" {
   size: u8 = each(1, 2)
   for seed in 0..100 { check_storm(size, seed) }
 }
+
+// A network that loses nothing, but stays slow, and a minority that stays down. The leader is away
+// for a while too, so that it has to be replaced.
+fn slow_network(size: Int, delay: Int, seed: Int) -> List<Step> {
+  var rng = random.stream(seed, 1)
+  jitter = rng.below(2) * rng.below(delay)
+  var faults: List<Action> = [:network(:jitter(Milliseconds(jitter))), :crash_leader]
+  for replica in 0..size {
+    faults.push(:network(:lag(replica, Milliseconds(rng.below(delay - jitter)))))
+  }
+
+  var later: List<Action> = [:restart_all, :ask(:note("amina", "rust")), :ask(:read_notes("amina"))]
+  for _ in 0..rng.below((size + 1) / 2) { later.push(:crash(rng.below(size))) }
+
+  at = Milliseconds(rng.below(2 * delay))
+  faults.map(action => Step { at: 0, action }) + later.map(action => Step { at, action })
+}
+
+// The cluster gets the time for 20 of its slowest packets, and the 5 s with which any run ends.
+fn check_slow_network(size: u8, delay: Int, seed: Int) {
+  steps = slow_network(size, delay, seed)
+    + [Step { at: Milliseconds(20 * delay), action: :network(:heal) }]
+  history = simulator.run(Cluster { size }, steps, seed)
+  expect (seed, history.calls.filter((_, call) => call.finish is none).keys()) == (seed, [])
+  expect (seed, history.violations) == (seed, [])
+}
+
+test "on fixed slow networks, everything is answered while a majority is up" {
+  set_time_limit(120s)
+  size: u8 = each(2, 3, 4, 5, 7)
+  delay = each(300, 3000)
+  for seed in 0..40 { check_slow_network(size, delay, seed) }
+}
+
+type SmallCluster = u8 where 1 <= it <= 9
+type Delay = Int where 1 <= it <= 5000
+
+test "on any slow network, everything is answered while a majority is up" (
+  size: SmallCluster,
+  delay: Delay,
+  seed: Int,
+) {
+  check_slow_network(size, delay, seed)
+}
