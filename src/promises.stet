@@ -79,7 +79,7 @@ pub spec fn log_in(logs: Map<Key, List<Operation>>, key: Key) -> [Operation] {
 // Whether a message to another replica tells the truth about this one.
 pub spec fn Replica.means(self, view: View, message: PeerMessage) -> Bool {
   match message {
-    :heartbeat | :alive | :complaint => true
+    :heartbeat | :alive | :complaint(_) | :agreement(_) | :moved_on => true
     :append(key, position, operations) => view == @view
       and @is_active()
       and @leads(view)
@@ -125,12 +125,12 @@ pub spec fn Replica.sent_truly(self, was: Outbox, now: Outbox) -> Bool {
   only_adds(was, now, packet => @stands_behind(packet))
 }
 
-// What a leader sends before it has started, and a follower that misses it.
+// What a leader sends before it has started.
 spec fn Replica.only_called_out(self, was: Outbox, now: Outbox) -> Bool {
   only_adds(
     was,
     now,
-    packet => packet is :to_replica(_, :peer(from, _, :heartbeat | :complaint)) and from == @id,
+    packet => packet is :to_replica(_, :peer(from, _, :heartbeat)) and from == @id,
   )
 }
 

@@ -8,13 +8,19 @@ pub type ToReplica =
   | order(Operation)  // the slow path, which only the leader acts on
   | peer(from: ReplicaId, view: View, PeerMessage)
 
+// A replica numbers its spells of waiting for the leader. Each ends with a heartbeat, a new view or
+// a crash.
+pub type Silence = Size
+
 pub type PeerMessage =
   | heartbeat
   | alive  // a follower's reply to a heartbeat
   | append(key: Key, position: Size, operations: List<Operation>)
   | stored(log_sizes: List<(Key, Size)>)
-  | complaint       // the leader has gone quiet
-  | report(Report)  // the reply to a heartbeat, until the view has started
+  | complaint(Silence)  // the leader has gone quiet
+  | agreement(Silence)  // the reply to a complaint, from a replica that misses the leader too
+  | moved_on            // a majority agreed, and the sender has left the last view
+  | report(Report)      // the reply to a heartbeat, until the view has started
   | start(logs: Map<Key, List<Operation>>)
 
 // All that a replica stores, and the last view in which it stored any of it.

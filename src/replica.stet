@@ -4,7 +4,7 @@ part view_change, promises
 
 import ./advice { Answer, Id, Key, Operation, Update, answer_after, reflects }
 import ./progress { Progress }
-import ./protocol { Decision, Outbox, Packet, PeerMessage, Report, ToReplica }
+import ./protocol { Decision, Outbox, Packet, PeerMessage, Report, Silence, ToReplica }
 import ./quorum { Cluster, Filing, Place, ReplicaId, View }
 import ./record { Record, includes }
 import ./recovery
@@ -19,14 +19,15 @@ pub type Replica {
   pub readonly cluster: Cluster,
   pub readonly id: ReplicaId,
 
-  // These three survive a crash.
+  // These four survive a crash.
   pub readonly view: View = 0,
   pub readonly active_view: View = 0,  // the last view that it followed or led
   pub readonly records: Map<Key, Record> = Map(),
+  silence: Silence = 0,
 
   role: Role,
-  quiet_beats: Size = 0,  // since it last heard from the leader
-  complainers: Set<ReplicaId> = Set(),
+  quiet_beats: Size = 0,             // since it last heard from the leader
+  agreeing: Set<ReplicaId> = Set(),  // the others that have missed the leader in this silence
 
   // The reports that it last took over with, which only the claims read.
   started_from: ProofOnly<Map<ReplicaId, Report>> = proof_only(Map()),
@@ -77,7 +78,7 @@ pub fn Replica.beat(edit self, edit out: Outbox) {
 
   match @role {
     :leading(_) | :gathering(_) => @broadcast(:heartbeat, edit out)
-    :following | :joining => @miss_leader(edit out)
+    :following | :joining => @wait_for_leader(edit out)
   }
 }
 
@@ -91,7 +92,9 @@ fn Replica.hear(edit self, from: ReplicaId, message: PeerMessage, edit out: Outb
     :alive => @resend_missing(from, edit out)
     :append(key, position, operations) => @append(key, position, operations, edit out)
     :stored(log_sizes) => @confirm_all(from, log_sizes, edit out)
-    :complaint => @count_complaint(from, edit out)
+    :complaint(silence) => if @misses_leader() { @send(from, :agreement(silence), edit out) }
+    :agreement(silence) => @count_agreement(from, silence, edit out)
+    :moved_on => {}  // Its view is all that it has to say.
     :report(report) => @collect_report(from, report, edit out)
     :start(logs) => @follow(logs, edit out)
   }

@@ -238,7 +238,7 @@ test "a gathering leader doesn't count a report for an earlier view" {
   var bench = Bench { ..Bench(), cut_off: [1] }
   empty = bench.replicas[2].report()
   bench.tell([0, 2, 3, 4], :offer(note(1)))
-  bench.tell([1], :peer(2, 6, :complaint))
+  bench.tell([1], :peer(2, 6, :complaint(0)))
 
   for id in [2, 3] { bench.tell([1], :peer(id, 1, :report(empty))) }
   expect bench.replicas[1].role is :gathering(_)
@@ -281,13 +281,20 @@ test "a follower that restarts keeps its view and what it stored" {
 
 test "a replica that still hears the leader doesn't move on, whoever complains" {
   var bench = Bench()
-  for id in [2, 3, 4] { bench.tell([1], :peer(id, 0, :complaint)) }
-  expect bench.replicas[1].view == 0
+  for id in [2, 3, 4] { bench.tell([1], :peer(id, 0, :complaint(0))) }
+  expect bench.replicas.all(replica => replica.view == 0 and replica.agreeing.is_empty())
 }
 
-test "complaints are forgotten when the leader is heard again, and in a crash" {
+// These replicas agree with the complaint that replica 1 made in this silence.
+fn Bench.agree(edit self, silence: Silence, replicas: [ReplicaId]) {
+  for id in replicas { @tell([1], :peer(id, 0, :agreement(silence))) }
+}
+
+test "agreement is forgotten when the leader is heard again, and in a crash" {
   var bench = Bench { ..Bench(), cut_off: [1] }, out = Outbox {}
-  for id in [2, 3] { bench.tell([1], :peer(id, 0, :complaint)) }
+  bench.beat(4)
+  first_silence = bench.replicas[1].silence
+  bench.agree(first_silence, [4])
   if each(true, false) {
     bench.tell([1], :peer(0, 0, :heartbeat))
   } else {
@@ -295,9 +302,11 @@ test "complaints are forgotten when the leader is heard again, and in a crash" {
   }
 
   bench.beat(10)
+  bench.agree(first_silence, [2, 3])
+  bench.agree(bench.replicas[1].silence, [2, 2])
   expect bench.replicas[1].view == 0
 
-  for id in [2, 3] { bench.tell([1], :peer(id, 0, :complaint)) }
+  bench.agree(bench.replicas[1].silence, [3])
   expect bench.replicas[1].view == 1
 }
 

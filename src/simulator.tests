@@ -81,13 +81,13 @@ test "if every replica replied, but one from an old view, that's the reason for 
 test "a leader that replied before it took over isn't called silent" {
   history = play("""
     0 crash r0
-    58 lag r2 19
-    58 lag r3 19
-    58 lag r4 19
-    58 note amina rust
-    58 lag r2 0
-    58 lag r3 0
-    58 lag r4 0
+    63 lag r2 19
+    63 lag r3 19
+    63 lag r4 19
+    63 note amina rust
+    63 lag r2 0
+    63 lag r3 0
+    63 lag r4 0
     """)
   expect history.route(1) == :slow(:fell_back(:views_differ))
 }

@@ -1,5 +1,6 @@
-// Replacing the leader. A majority complains, the next replica in turn gathers a majority's
-// reports and rebuilds every record from them, and the others take its logs in place of their own.
+// Replacing the leader. A majority agrees that it's gone, the next replica in turn gathers a
+// majority's reports and rebuilds every record from them, and the others take its logs in place of
+// their own.
 part of replica
 
 const beats_before_complaint = 4
@@ -18,7 +19,8 @@ pub fn Replica.restart(edit self, edit out: Outbox) {
 
 fn Replica.trust_leader(edit self) {
   @quiet_beats = 0
-  @complainers.clear()
+  @silence += 1
+  @agreeing.clear()
 }
 
 fn Replica.answer_heartbeat(edit self, leader: ReplicaId, edit out: Outbox) {
@@ -28,20 +30,27 @@ fn Replica.answer_heartbeat(edit self, leader: ReplicaId, edit out: Outbox) {
 
 fn Replica.report(self) -> Report { Report { active_view: @active_view, records: @records } }
 
-fn Replica.miss_leader(edit self, edit out: Outbox) {
-  @quiet_beats += 1
-  if @quiet_beats < beats_before_complaint { return }
+fn Replica.misses_leader(self) -> Bool { @quiet_beats >= beats_before_complaint }
 
-  @broadcast(:complaint, edit out)
-  @count_complaint(@id, edit out)
+fn Replica.wait_for_leader(edit self, edit out: Outbox) {
+  @quiet_beats += 1
+  if @misses_leader() { @broadcast(:complaint(@silence), edit out) }
 }
 
 // It takes a majority to move on, so that one replica that's cut off can't unseat a working leader.
-fn Replica.count_complaint(edit self, from: ReplicaId, edit out: Outbox) {
-  @complainers.add(from)
-  if @complainers.has(@id) and @complainers.size >= @cluster.majority() {
-    @enter_view(@view + 1, edit out)
-  }
+//
+// The others' own complaints don't count, and nor do replies from an earlier silence. On a slow
+// network those are still arriving when a new leader is first heard, and would unseat each in turn.
+// A reply takes a round trip, so the slower the network, the longer a leader has to be heard.
+fn Replica.count_agreement(edit self, from: ReplicaId, silence: Silence, edit out: Outbox) {
+  if silence != @silence { return }
+
+  @agreeing.add(from)
+  if @agreeing.size + 1 < @cluster.majority() { return }
+
+  // It no longer answers complaints about the old view, so the others might not get their majority.
+  @enter_view(@view + 1, edit out)
+  @broadcast(:moved_on, edit out)
 }
 
 // From here on, this replica stores nothing for an earlier view.

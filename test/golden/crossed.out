@@ -11,8 +11,8 @@
     15 ms    #1 QUICK in 15 ms -> receipt (reveals nothing, and every replica filed it, at different places)
     15 ms    #2 QUICK in 14 ms -> receipt (reveals nothing, and every replica filed it, at different places)
     40 ms  ! crash r0
-   115 ms  r1 takes over for view 1, with reports from r1 r2 r3
-   115 ms    r1 rebuilds amina's notes from r1 [#1 #2 #3], r2 [#2 #3 #1], r3 [#3 #1 #2] -> [#1 #2 #3]
+   120 ms  r1 takes over for view 1, with reports from r1 r2 r3
+   120 ms    r1 rebuilds amina's notes from r1 [#1 #2 #3], r2 [#2 #3 #1], r3 [#3 #1 #2] -> [#1 #2 #3]
    200 ms  ! lag r2 4
    200 ms  #4 note amina d
    201 ms  ! lag r2 0

@@ -7,8 +7,8 @@
     20 ms  #2 set amina crop beans
     30 ms    #2 QUICK in 10 ms -> receipt (reveals nothing, and 4 of 5 replicas filed it at place 1)
     60 ms  ! crash r0
-   135 ms  r1 takes over for view 1, with reports from r1 r2 r3
-   135 ms    r1 rebuilds amina's crop from r1 [#2 #1], r2 [#1 #2], r3 [#1 #2] -> [#1 #2]
+   140 ms  r1 takes over for view 1, with reports from r1 r2 r3
+   140 ms    r1 rebuilds amina's crop from r1 [#2 #1], r2 [#1 #2], r3 [#1 #2] -> [#1 #2]
    200 ms  #3 read amina crop
    205 ms    r1 orders amina's crop for #3 -> [#3]
    220 ms    #3 SLOW in 20 ms -> "beans" (its answer reveals stored data)
