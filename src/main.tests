@@ -56,6 +56,13 @@ test "control characters in a scenario don't reach the terminal" with scenarios 
   })
 }
 
+test "one note with quotes in it isn't shown as two" with scenarios {
+  with_tool(() => {
+    output = run_command("run -", input: "0 note amina a\", \"b\n20 read amina notes").stdout
+    expect output.contains(`-> "a\", \"b" (`)
+  })
+}
+
 test "bad input is refused before anything runs" with scenarios {
   with_tool(() => {
     expect run_command("run x") == refusal("\"x\": no such file or folder")
