@@ -1,4 +1,5 @@
 // Tells the story of a run: which path each operation took and why, and what the leaders decided.
+import json
 import ./advice { Answer, Id, Key }
 import ./audit { Violation }
 import ./history { Call, Event, History }
@@ -47,7 +48,7 @@ fn answer_text(answer: Answer) -> Text {
     :receipt => "receipt"
     :notes([]) => "no notes"
     :notes(notes) => {
-      last = notes.last_items(notes_shown).map(note => "\"{note}\"").join(", ")
+      last = notes.last_items(notes_shown).map(note => json.quote(note)).join(", ")
       if notes.size > notes_shown { "{notes.size} notes, ending {last}" } else { last }
     }
     :value(value) => value_text(value)
@@ -57,7 +58,7 @@ fn answer_text(answer: Answer) -> Text {
 }
 
 fn value_text(value: Text?) -> Text {
-  if value is some(text) { "\"{text}\"" } else { "nothing" }
+  if value is some(text) { json.quote(text) } else { "nothing" }
 }
 
 fn reason_text(cluster: Cluster, route: Route) -> Text {

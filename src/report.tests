@@ -19,3 +19,9 @@ test "a long list of notes is cut to its last five" {
   expect answer_text(:notes(["a", "b", "c", "d", "e", "f"]))
     == `6 notes, ending "b", "c", "d", "e", "f"`
 }
+
+test "an answer's quotes and backslashes are escaped, and its letters are left alone" {
+  expect answer_text(:value(`6"`)) == `"6\""`
+  expect answer_text(:refused(`a\b`)) == `not changed, found "a\\b"`
+  expect answer_text(:notes(["maïs 玉米"])) == `"maïs 玉米"`
+}
