@@ -72,6 +72,13 @@ test "bad input is refused before anything runs" with scenarios {
   })
 }
 
+test "too many replicas are refused with the range that's really allowed" with scenarios {
+  with_tool(() => {
+    expect run_command("run in --replicas 256")
+      == refusal("--replicas must be 1 to 255 (see --help)")
+  })
+}
+
 test "a random run repeats exactly, from its seed or from its printed scenario" with scenarios {
   with_tool(() => {
     played = run_command("random --seed 7")
