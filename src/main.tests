@@ -79,6 +79,18 @@ test "too many replicas are refused with the range that's really allowed" with s
   })
 }
 
+test "any count that's out of range is refused with its true range" (count: Int) with scenarios {
+  (option, most) =
+    each(("--replicas", 255), ("--operations", 200_000_000), ("--failures", 200_000_000))
+  least = if option == "--replicas" { 1 } else { 0 }
+  with_tool(() => {
+    if not (least <= count <= most) {
+      expect run_command("random {option} {count}")
+        == refusal("{option} must be {least} to {most} (see --help)")
+    }
+  })
+}
+
 test "a random run repeats exactly, from its seed or from its printed scenario" with scenarios {
   with_tool(() => {
     played = run_command("random --seed 7")
