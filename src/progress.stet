@@ -119,7 +119,7 @@ proof fn sorted_item_bounds_count(sizes: [Size], index: Int, least: Int) {
 
 pub proof fn Progress.majority_stays(self, later: Progress, key: Key, log_size: Int, size: Int) {
   require later.cluster == @cluster
-  require every replica in 0..Int(@cluster.size) {
+  require every replica in 0..@cluster.size {
     if @confirmed(replica, key, log_size) >= size {
       later.confirmed(replica, key, log_size) >= size
     }

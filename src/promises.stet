@@ -178,9 +178,7 @@ pub spec fn Replica.has_recovered(self) -> Bool {
     and every key: Key {
       recovery.is_rebuilt(@cluster, copies_in(@cluster, @reports(), key), @record(key).log)
         and @record(key).arrivals.is_empty()
-        and every replica in 0..Int(@cluster.size) {
-          replica == @id or @confirmed(replica, key) == 0
-        }
+        and every replica in 0..@cluster.size { replica == @id or @confirmed(replica, key) == 0 }
     }
 }
 
@@ -273,7 +271,7 @@ pub spec fn Replica.logged_only(self, input: ToReplica?, later: Replica, key: Ke
 
 // A leader believes that a follower has no more of a log than that follower has said.
 pub spec fn Replica.counted_only(self, input: ToReplica?, later: Replica, key: Key) -> Bool {
-  every replica in 0..Int(@cluster.size) {
+  every replica in 0..@cluster.size {
     if replica != @id and later.confirmed(replica, key) > @confirmed(replica, key) {
       is_from(replica, input)
         and said_in(@active_view, input) is some(:stored(sizes))

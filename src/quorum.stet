@@ -1,6 +1,6 @@
 // How many replicas each step needs, and when their replies add up to a quick receipt.
 
-pub type ReplicaCount = u8 where it >= 1
+pub type ReplicaCount = Int where 1 <= it <= 255
 pub type ReplicaId = Size
 
 // Views are numbered from 0, and the replicas take turns to lead them.

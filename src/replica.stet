@@ -114,7 +114,7 @@ fn Replica.broadcast(self, message: PeerMessage, edit out: Outbox) {
       and identical(body, message),
   )
 
-  for to in 0..Int(@cluster.size) {
+  for to in 0..@cluster.size {
     if to != @id { @send(to, message, edit out) }
   }
 }

@@ -12,7 +12,7 @@ import ./sender { Route }
 const notes_shown = 5
 
 pub fn heading(cluster: Cluster) -> Text {
-  "{Int(cluster.size).with_noun("replica", "replicas")}, led by r0. A quick receipt takes "
+  "{cluster.size.with_noun("replica", "replicas")}, led by r0. A quick receipt takes "
     + "{cluster.large_quorum()}, and an ordering takes {cluster.majority()}."
 }
 

@@ -49,7 +49,7 @@ pub spec fn Run.is_possible(self) -> Bool {
   opaque
 
   every time in 0..@turns.size {
-    every id in 0..Int(@cluster.size) { @is_possible_turn(id, time) }
+    every id in 0..@cluster.size { @is_possible_turn(id, time) }
   }
 }
 

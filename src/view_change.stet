@@ -112,7 +112,7 @@ fn Replica.take_over(edit self, reports: Map<ReplicaId, Report>, edit out: Outbo
     }
 
     invariant every done: Key {
-      every replica in 0..Int(@cluster.size) {
+      every replica in 0..@cluster.size {
         replica == @id or progress.confirmed(replica, done, log_in(logs, done).size) == 0
       }
     }

@@ -59,7 +59,7 @@ proof fn committed_was_stored(run: Run, reply: Reply, size: Int) {
   keeps_its_name(run, reply.by, reply.at)
   log_follows_order(run, reply.by, reply.at, key)
   spec operations = state.record(key).log[..size]
-  prove every id in 0..Int(run.cluster.size) {
+  prove every id in 0..run.cluster.size {
     if state.confirmed(id, key) >= size { run.stored(id, reply, operations) }
   } by {
     if id != reply.by {
@@ -189,7 +189,7 @@ proof fn committed_is_kept(run: Run, reply: Reply, operations: [Operation], id: 
       from => run.stored(from, reply, operations),
       from => reports.has(from),
     )
-    prove every from in 0..Int(run.cluster.size) {
+    prove every from in 0..run.cluster.size {
       every then in 0..run.turns.size {
         if reports.has(from)
             and run.state(from, then).is_active()

@@ -236,7 +236,7 @@ proof fn recovery_honors_filings(
   spec order = run.order(done.view, done.key())
   recovers_from_one_order(run, leader, began, done.key())
   reporters_are_counted(reports, run.cluster.size)
-  prove every id in 0..Int(run.cluster.size) {
+  prove every id in 0..run.cluster.size {
     is_faithful(witnesses[id], done.view, done.operation.id)
       and (not run.is_sent_after(later, done)
         or includes(copies[id].log, later)
@@ -333,7 +333,7 @@ proof fn majority_moves_first(run: Run, id: Int, time: Int, key: Key, by: Int) {
   claim run.majority_reached(view, by)
 
   if view == 0 {
-    prove every from in 0..Int(run.cluster.size) {
+    prove every from in 0..run.cluster.size {
       run.has(from, 0) and run.state(from, 0).view >= 0 and run.had_reached(from, view, by)
     }
   } else {
@@ -385,7 +385,7 @@ proof fn committed_follows(run: Run, done: Acknowledgment, ahead: [Operation], r
     id => run.stored(id, reply, ahead + [later]),
     id => run.had_reached(id, done.view, done.at),
   )
-  prove every id in 0..Int(run.cluster.size) {
+  prove every id in 0..run.cluster.size {
     every time in 0..run.turns.size {
       if run.had_reached(id, done.view, done.at)
           and run.state(id, time).is_active()

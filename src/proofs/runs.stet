@@ -125,7 +125,7 @@ proof fn was_sent_before(run: Run, id: Int, time: Int, key: Key, operation: Oper
     spec reports = turn.state.reports()
     prove turn.state.has_recovered()
     prove any record in copies_in(run.cluster, reports, key) { record.holds(operation) }
-    prove every from in 0..Int(run.cluster.size) {
+    prove every from in 0..run.cluster.size {
       if copy_in(reports, from, key).holds(operation) {
         run.was_sent(operation, time) and operation.request.key() == key
       }
