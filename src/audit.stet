@@ -23,10 +23,11 @@ spec fn ended_before(call: Call, later: Call, view: View) -> Bool {
   call.finish is some(finish) and finish.outcome.view <= view and finish.at < later.sent
 }
 
-// Nothing is in the order twice, or behind something that was sent after its answer.
-spec fn is_fair(calls: Map<Id, Call>, order: [Id], view: View) -> Bool {
+// Nothing in the order is another record's, there twice, or behind something that was sent after
+// its answer.
+spec fn is_fair(calls: Map<Id, Call>, key: Key, order: [Id], view: View) -> Bool {
   every i in 0..order.size {
-    calls.has(order[i]) and every j in 0..i {
+    calls.has(order[i]) and calls[order[i]].operation.request.key() == key and every j in 0..i {
       order[i] != order[j]
         and calls.has(order[j])
         and not ended_before(calls[order[i]], calls[order[j]], view)
@@ -41,7 +42,7 @@ spec fn is_fair(calls: Map<Id, Call>, order: [Id], view: View) -> Bool {
 // No majority follows it then, so its order is never used.
 pub fn check_orders(calls: Map<Id, Call>, orders: Orders, last_view: View) -> List<Violation> {
   claim if result.is_empty() {
-    every _, order in orders { is_fair(calls, order, last_view) }
+    every key, order in orders { is_fair(calls, key, order, last_view) }
   }
 
   claim if result.is_empty() {
@@ -55,7 +56,7 @@ pub fn check_orders(calls: Map<Id, Call>, orders: Orders, last_view: View) -> Li
   var violations = List<Violation>(), seen = Set<Id>()
   for key, order in orders {
     invariant if violations.is_empty() {
-      every done, ids in orders { _rest.has(done) or is_fair(calls, ids, last_view) }
+      every done, ids in orders { _rest.has(done) or is_fair(calls, done, ids, last_view) }
     }
 
     invariant if violations.is_empty() { are_in_place(calls, orders, seen) }
@@ -64,7 +65,9 @@ pub fn check_orders(calls: Map<Id, Call>, orders: Orders, last_view: View) -> Li
     var last_sent = order.first() else continue
     for done, id in order {
       invariant if violations.is_empty() {
-        was_clear and is_fair(calls, order[..done], last_view) and are_in_place(calls, orders, seen)
+        was_clear
+          and is_fair(calls, key, order[..done], last_view)
+          and are_in_place(calls, orders, seen)
       }
 
       invariant every earlier in order[..done] {

@@ -53,3 +53,8 @@ test "an update in another farmer's order is found" {
   elsewhere: Orders = Map.of_pairs([(notes_key(), [1, 2]), (:notes("bao"), [3])])
   expect check_orders(notes(), elsewhere, 1) == [:misplaced(3)]
 }
+
+test "an update in another farmer's order is found, even if it's in its own too" {
+  both: Orders = Map.of_pairs([(notes_key(), [1, 2, 3]), (:notes("bao"), [3])])
+  expect check_orders(notes(), both, 1) == [:misplaced(3), :repeated(3)]
+}
