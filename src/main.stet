@@ -66,7 +66,10 @@ fn print_lines(lines: [Text]) {
 }
 
 fn main() -> u8 {
-  claim every play(_, _, _) returned exit_code { result == exit_code }
+  // Whichever command plays a run, the exit code is its audit's verdict.
+  claim every simulator.run(_, _, _) returned history {
+    result == if history.violations.is_empty() { 0 } else { 1 }
+  }
 
   options = cli.read<Options>("advice-line") catch e { return cli.report(e) }
   cluster = Cluster { size: options.replicas }
