@@ -16,7 +16,7 @@ pub fn Cluster.leader_of(self, view: View) -> ReplicaId { view % @size }
 
 // Enough replicas to commit an operation, or to replace the leader.
 pub fn Cluster.majority(self) -> Size {
-  claim 2 * result > @size
+  claim 2 * (result - 1) <= @size < 2 * result
 
   @size / 2 + 1
 }
@@ -25,6 +25,9 @@ pub fn Cluster.majority(self) -> Size {
 pub fn Cluster.spare(self) -> Size {
   // However a majority is chosen, most of it took part in any quick receipt.
   claim 2 * result < @majority()
+
+  // That wouldn't be so if it could do without one more.
+  claim 2 * (result + 1) >= @majority()
 
   (@majority() - 1) / 2
 }
