@@ -45,7 +45,8 @@ The first run prints this. scenarios/ has two more.
          1 SLOW   its answer reveals stored data      median 20 ms
     Checked every answer and 1 recovery: no rule was broken.
 
-The exit code is 0, or 1 if the run's audit found a broken rule, or 2 for bad input.
+The exit code is 0, or 1 if the run's audit found a broken rule, or 2 for bad input. It's 101
+if the output couldn't be written, and 141 if a pipe was closed.
 
 ## Writing a scenario
 
@@ -64,11 +65,25 @@ another number, from 1 to 255.
 | `split r0 r1`, `heal` | Cuts these replicas off from the others, until `heal` or the next `split`. Senders reach both sides |
 | `lag r2 40` | Adds 40 ms to each packet sent to r2 from now on |
 | `jitter 4` | Adds up to 4 ms to every packet |
-| `loss 10`, `repeat 10` | Loses or repeats 10% of packets |
+| `loss 10`, `repeat 10` | Loses 10% of packets, or repeats them up to 300 ms later |
 
 A packet takes 5 ms. A run ends 5 simulated seconds after its last step or answer, and lists any
-operation that's still unanswered or unordered. Logs are never trimmed, and each recovery sends them
-whole, so 100,000 operations with 100 failures take about 15 seconds and 500 MB.
+operation that's still unanswered or unordered.
+
+## What a run costs
+
+Logs are never trimmed, and each recovery sends them whole, so `random` takes about 15 seconds and
+500 MB for 100,000 operations with 100 failures. It spreads them over many farmers. These scenarios
+cost more, and each takes four times as much at twice the size:
+
+| Scenario | Cost | Why |
+|-|-|-|
+| 8,000 notes for one farmer, with a read after each | 1.3 GB | The audit keeps every answer |
+| 50,000 sets of one field, with a read after each | 10 s | Each answer replays the record's log |
+| 40,000 updates to one record at once, all slow | 20 s | Each ordering scans the arrival list |
+| 10,000 operations that pile up in a 100 s outage | 15 s | Each is sent again every 60 ms |
+
+Heartbeats are played even when nothing else happens, so a simulated day takes about 3 seconds.
 
 ## What's proved, checked and tested
 
@@ -87,8 +102,11 @@ repeated or delayed.
 **Proved of each node:**
 - A sender never offers a read or a conditional change on the quick path, and never counts one as
   quick. What may go that way is answered with a bare receipt, whatever is stored.
-- Replies add up to a quick receipt exactly when, within one view, they meet the rule above. A
-  sender only counts replies that it got, and a slow outcome is the answer that it was sent.
+- Until it times out, an update's sender takes a quick receipt exactly when its replies, within one
+  view, meet the rule above. It only counts replies that it got, and a slow outcome is the answer
+  that it was sent.
+- The reason that a sender gives for its path is true of its request, or of the replies that it had
+  counted when it took that path.
 - Filing an update orders nothing. Within a view, a leader's log for a record only grows when it's
   asked to order something on that record.
 - A replica ignores a message from an earlier view. Its logs only grow within a view, and once it
@@ -109,10 +127,11 @@ calls and orders that it was given, and that the exit code is 1 if any audit fin
 every recovery is audited, with the right calls and orders, and that the summary prints the
 findings, is tested by harming a run on purpose.
 
-**Only tested:** that every operation is answered once the faults are mended, that an update is
-quick when it can be, and when a leader is replaced. The tests play over a thousand storms of
-crashes, splits, loss, delay and repeats, and a separate model searches for an order that explains
-every answer. The simulated network, scenario files and the printed timeline are only tested too.
+**Only tested:** that every operation is answered once the faults are mended, or while a majority is
+up on a network that's only slow, that an update is quick when it can be, and when a leader is
+replaced. The tests play over a thousand storms of crashes, splits, loss, delay and repeats, and a
+separate model searches for an order that explains every answer. The simulated network, scenario
+files and the printed timeline are only tested too.
 
 ## Where things are
 
