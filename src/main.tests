@@ -16,6 +16,14 @@ fn refusal(message: Str) -> CommandResult {
   CommandResult { exit_code: 2, stderr: "advice-line: {message}\n" }
 }
 
+// What a run of five replicas gives if it has no recovery and breaks no rule.
+fn success(account: Str) -> CommandResult {
+  CommandResult {
+    stdout: "5 replicas, led by r0. A quick receipt takes 4, and an ordering takes 3.\n\n"
+      + "{account}\nChecked every answer and 0 recoveries: no rule was broken.\n",
+  }
+}
+
 test "the timeline says which path each operation took, and why" with scenarios {
   with_tool(() => {
     expect run_command("run -", input: morning) == CommandResult { stdout: morning_output }
@@ -46,6 +54,54 @@ test "an operation that no majority can order is reported as never answered" wit
   with_tool(() => {
     result = run_command("run - --replicas 2", input: "0 crash r1\n0 read amina notes")
     expect result.exit_code == 0 and result.stdout.contains("Never answered: #1\n")
+  })
+}
+
+// Every replica is up, and the answer would come at 6030 ms.
+test "an answer that's on its way is only said to have missed the run's end" with scenarios {
+  with_tool(() => {
+    expect run_command("run -", input: "0 lag r0 3000\n10 read amina crop\n") == success("""
+           0 ms  ! lag r0 3000
+          10 ms  #1 read amina crop
+        3015 ms    r0 orders amina's crop for #1 -> [#1]
+
+      Unanswered when the run ended at 5010 ms: #1
+      """)
+  })
+}
+
+test "the run's end is counted from its last answer, if that's after its last step" with scenarios {
+  with_tool(() => {
+    script = "0 lag r0 1000\n0 read amina crop\n1500 lag r0 9000\n1500 read bao crop\n"
+    expect run_command("run -", input: script) == success("""
+           0 ms  ! lag r0 1000
+           0 ms  #1 read amina crop
+        1005 ms    r0 orders amina's crop for #1 -> [#1]
+        1500 ms  ! lag r0 9000
+        1500 ms  #2 read bao crop
+        2020 ms    #1 SLOW in 2020 ms -> nothing (its answer reveals stored data)
+
+           1 SLOW   its answer reveals stored data      median 2020 ms
+      Unanswered when the run ended at 7020 ms: #2
+      """)
+  })
+}
+
+test "the summary lists what's unanswered, and then what's unordered" with scenarios {
+  with_tool(() => {
+    script = """
+      0 note amina aphids
+      20 crash r2
+      20 crash r3
+      20 crash r4
+      100 read bao crop
+      130 read bao notes
+      """
+    expect run_command("run - --summary", input: script) == success("""
+           1 QUICK  a large quorum agreed on its place  median 10 ms
+      Unanswered when the run ended at 5130 ms: #2 #3
+      Still unordered: #1
+      """)
   })
 }
 
