@@ -40,7 +40,8 @@ None.
   next view.
 - Recovery drops an update that too few lists hold to have had a receipt. Its sender asks again.
 - In the account of a rebuild, a replica that missed the latest view is shown with an empty list.
-- "Never answered" means by the end of the run. On a very slow network, or with dozens of leaders in
-  a row down, a later step such as `20000 heal` gives the cluster longer.
+- An operation that's unanswered when the run ends may still have an answer on its way. On a very
+  slow network, or with dozens of leaders in a row down, a later step such as `20000 heal` gives the
+  cluster longer.
 - An answer's notes and values are quoted as JSON strings. Of two middle times, the median is the
   later.

@@ -67,8 +67,9 @@ another number, from 1 to 255.
 | `jitter 4` | Adds up to 4 ms to every packet |
 | `loss 10`, `repeat 10` | Loses 10% of packets, or repeats them up to 300 ms later |
 
-A packet takes 5 ms. A run ends 5 simulated seconds after its last step or answer, and lists any
-operation that's still unanswered or unordered.
+A packet takes 5 ms. A run ends 5 simulated seconds after its last step or answer, whichever is
+later. It lists any operation that's still unordered, and any that's still waiting, as in
+`Unanswered when the run ended at 5010 ms: #1`.
 
 ## What a run costs
 

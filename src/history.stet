@@ -20,5 +20,6 @@ pub data History {
   timeline: List<Entry> = [],
   calls: Map<Id, Call> = Map(),  // numbered from 1, in the order that they were sent
   unordered: List<Id> = [],      // what the last leader's arrival lists held at the end
+  ended_at: Int = 0,             // in milliseconds
   violations: List<Violation> = [],
 }

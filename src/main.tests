@@ -50,10 +50,11 @@ test "the options choose the cluster's size, and leave out the timeline" with sc
   })
 }
 
-test "an operation that no majority can order is reported as never answered" with scenarios {
+test "an operation that no majority can order is reported as unanswered" with scenarios {
   with_tool(() => {
     result = run_command("run - --replicas 2", input: "0 crash r1\n0 read amina notes")
-    expect result.exit_code == 0 and result.stdout.contains("Never answered: #1\n")
+    expect result.exit_code == 0
+    expect result.stdout.contains("Unanswered when the run ended at 5000 ms: #1\n")
   })
 }
 

@@ -137,7 +137,10 @@ pub fn summary(history: History) -> List<Text> {
     lines.push("{"{took.size}".pad_start(6)} {group.title.pad_end(42)} median {median} ms")
   }
 
-  if not unanswered.is_empty() { lines.push("Never answered: {ids_text(unanswered)}") }
+  if not unanswered.is_empty() {
+    lines.push("Unanswered when the run ended at {history.ended_at} ms: {ids_text(unanswered)}")
+  }
+
   if not history.unordered.is_empty() {
     lines.push("Still unordered: {ids_text(history.unordered)}")
   }

@@ -186,6 +186,8 @@ fn Simulation.audit_orders(edit self, leader: ReplicaId, last_view: View) {
 }
 
 fn Simulation.finish(edit self) {
+  @history.ended_at = @ends_at
+
   leader = @latest_leader()
   for _, record in @replicas[leader].records { @history.unordered.append(record.arrivals.keys()) }
   @history.unordered.sort()

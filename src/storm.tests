@@ -123,7 +123,7 @@ fn check_storm(size: u8, seed: Int) {
   history = simulator.run(Cluster { size }, storm(size, seed), seed)
   var on_notes = List<Seen>(), on_crop = List<Seen>()
   for id, call in history.calls {
-    finish = call.finish else panic("seed {seed}: #{id} was never answered")
+    finish = call.finish else panic("seed {seed}: #{id} was unanswered when the run ended")
     request = call.operation.request
     seen = Seen { request, sent: call.sent, answered: finish.at, answer: finish.outcome.answer }
     if request is :note(_, _) | :read_notes(_) { on_notes.push(seen) } else { on_crop.push(seen) }

@@ -7,7 +7,7 @@ expect_text() {
 }
 
 expect_all_answered() {
-  if grep -q 'Never answered' out; then tail -n 12 out; exit 1; fi
+  if grep -q 'Unanswered when the run ended' out; then tail -n 12 out; exit 1; fi
   expect_text 'no rule was broken'
 }
 
