@@ -88,6 +88,25 @@ test "the run's end is counted from its last answer, if that's after its last st
   })
 }
 
+// The steps alone would end the run at 5001 ms.
+test "an answer keeps the run going for the next one" with scenarios {
+  with_tool(() => {
+    script = "0 lag r0 1000\n0 read amina crop\n1 lag r0 3000\n1 read bao crop\n"
+    expect run_command("run -", input: script) == success("""
+           0 ms  ! lag r0 1000
+           0 ms  #1 read amina crop
+           1 ms  ! lag r0 3000
+           1 ms  #2 read bao crop
+        1005 ms    r0 orders amina's crop for #1 -> [#1]
+        3006 ms    r0 orders bao's crop for #2 -> [#2]
+        4020 ms    #1 SLOW in 4020 ms -> nothing (its answer reveals stored data)
+        6021 ms    #2 SLOW in 6020 ms -> nothing (its answer reveals stored data)
+
+           2 SLOW   its answer reveals stored data      median 6020 ms
+      """)
+  })
+}
+
 test "the summary lists what's unanswered, and then what's unordered" with scenarios {
   with_tool(() => {
     script = """
