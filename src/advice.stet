@@ -1,4 +1,5 @@
 // What farmers can ask of the advice line, and what each request does to the stored data.
+import ./notes { Notebook, Notes }
 
 // Names a record, which is the unit of ordering. A request reads or changes exactly one record.
 pub type Key = notes(farmer: Text) | field(farmer: Text, name: Text)
@@ -10,7 +11,7 @@ pub type Request =
   | read_field(farmer: Text, field: Text)
   | change(farmer: Text, field: Text, from: Text?, to: Text)  // only if the field holds `from`
 
-pub type Answer = receipt | notes(List<Text>) | value(Text?) | changed | refused(found: Text?)
+pub type Answer = receipt | notes(Notes) | value(Text?) | changed | refused(found: Text?)
 
 // A request keeps its id when it's sent again, so that it's only applied once.
 pub type Id = Size
@@ -20,7 +21,7 @@ pub data Operation { id: Id, request: Request }
 pub type Update = Operation where not it.request.reveals_data()
 
 // What one record holds. A record of notes leaves `value` unset, and a field has no notes.
-pub data Contents { notes: List<Text> = [], value: Text? = none }
+pub data Contents { notes: Notebook = Notebook(), value: Text? = none }
 
 pub fn Request.key(self) -> Key {
   match self {
@@ -54,13 +55,19 @@ pub fn Request.reveals_data(self) -> Bool {
   }
 }
 
+// Use this in place of `==`, as for Notes.
+pub fn Answer.is_same_as(self, other: Answer) -> Bool {
+  if self is :notes(ours) and other is :notes(theirs) { return ours.is_same_as(theirs) }
+  self == other
+}
+
 pub fn Contents.answer(self, request: Request) -> Answer {
   // Whatever is stored, an update gets a bare receipt, and nothing else does.
   claim (result is :receipt) == not request.reveals_data()
 
   match request {
     :note(_, _) | :set(_, _, _) => :receipt
-    :read_notes(_) => :notes(@notes)
+    :read_notes(_) => :notes(@notes.notes())
     :read_field(_, _) => :value(@value)
     :change(_, _, from, _) => if @value == from { :changed } else { :refused(@value) }
   }
@@ -97,7 +104,7 @@ pub spec fn value_after(operations: [Operation]) -> Text? {
 pub spec fn reflects(answer: Answer, earlier: [Operation], request: Request) -> Bool {
   match request {
     :note(_, _) | :set(_, _, _) => answer is :receipt
-    :read_notes(_) => answer is :notes(notes) and notes == notes_after(earlier)
+    :read_notes(_) => answer is :notes(notes) and notes.texts() == notes_after(earlier)
     :read_field(_, _) => answer is :value(value) and value == value_after(earlier)
     :change(_, _, from, _) => if from == value_after(earlier) {
       answer is :changed
@@ -108,23 +115,27 @@ pub spec fn reflects(answer: Answer, earlier: [Operation], request: Request) -> 
 }
 
 // The answer to `request` if it's ordered just after `earlier`, which are on the same record.
-pub fn answer_after(earlier: [Operation], request: Request) -> Answer {
+//
+// It's worked out afresh in `contents`. What that held before can't change the answer, but lets it
+// share its notes with earlier answers.
+pub fn answer_after(earlier: [Operation], request: Request, edit contents: Contents) -> Answer {
   claim reflects(result, earlier, request)
 
   // No note is missing from a read, and a read never shows one that nobody sent.
   claim if result is :notes(notes) {
     every text: Text {
-      notes.has(text)
+      notes.texts().has(text)
         == any operation in earlier { operation.request is :note(_, noted) and noted == text }
     }
   }
 
   if not request.reveals_data() { return :receipt }
 
-  var contents = Contents {}
+  contents.notes.rewind()
+  contents.value = none
   for done, operation in earlier {
     // Both halves of the contents follow the operations so far.
-    invariant contents.notes == notes_after(earlier[..done])
+    invariant contents.notes.texts() == notes_after(earlier[..done])
     invariant contents.value == value_after(earlier[..done])
 
     contents.apply(operation.request)

@@ -1,11 +1,14 @@
+import ./helpers { notes_answer }
+
 fn after(earlier: [Request], request: Request) -> Answer {
-  answer_after(earlier.map(each => Operation { id: 1, request: each }), request)
+  var contents = Contents {}
+  answer_after(earlier.map(each => Operation { id: 1, request: each }), request, edit contents)
 }
 
 test "notes are read in the order that they were applied" {
-  expect after([], :read_notes("amina")) == :notes([])
+  expect after([], :read_notes("amina")) == notes_answer([])
   expect after([:note("amina", "rust"), :note("amina", "aphids")], :read_notes("amina"))
-    == :notes(["rust", "aphids"])
+    == notes_answer(["rust", "aphids"])
 }
 
 test "a field holds the last value that was set" {

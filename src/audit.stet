@@ -125,13 +125,16 @@ pub fn check_answers(calls: Map<Id, Call>, orders: Orders) -> List<Violation> {
     spec was_clear = violations.is_empty()
     var contents = Contents {}
     for done, id in order {
-      invariant contents.notes == notes_after(operations_of(calls, order[..done]))
+      invariant contents.notes.texts() == notes_after(operations_of(calls, order[..done]))
       invariant contents.value == value_after(operations_of(calls, order[..done]))
       invariant if violations.is_empty() { was_clear and explains_answers(calls, order[..done]) }
 
       request = calls[id].operation.request
       if calls[id].finish?.outcome is some(outcome) {
-        if outcome.answer != contents.answer(request) { violations.push(:wrong_answer(id)) }
+        if not outcome.answer.is_same_as(contents.answer(request)) {
+          violations.push(:wrong_answer(id))
+        }
+
         if outcome.route is :quick(_) and outcome.answer != :receipt {
           violations.push(:revealed_quickly(id))
         }

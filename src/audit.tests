@@ -1,5 +1,5 @@
 import ./advice { Answer, Operation }
-import ./helpers { note, notes_key, question }
+import ./helpers { note, notes_answer, notes_key, question }
 import ./history { Finish, Instant }
 import ./sender { Outcome, Route }
 
@@ -38,13 +38,13 @@ test "a leader isn't held to receipts from a later view" {
 
 test "a stale answer is found" {
   var calls = notes()
-  calls[5] = call(question(5), 7, 8, :notes(["note 1", "note 2"]))
+  calls[5] = call(question(5), 7, 8, notes_answer(["note 1", "note 2"]))
   expect check_answers(calls, orders([1, 2, 5, 3])) == []
   expect check_answers(calls, orders([1, 2, 3, 5])) == [:wrong_answer(5)]
 }
 
 test "a quick answer that reveals data is found" {
-  outcome = Outcome { answer: :notes([]), route: :quick(:every_replica), view: 0 }
+  outcome = Outcome { answer: notes_answer([]), route: :quick(:every_replica), view: 0 }
   quick_read = Call { operation: question(5), sent: 0, finish: Finish { at: 1, outcome } }
   expect check_answers(Map.of_pairs([(Id(5), quick_read)]), orders([5])) == [:revealed_quickly(5)]
 }

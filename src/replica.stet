@@ -2,7 +2,7 @@
 // beats, and puts what it sends in an outbox.
 part view_change, promises
 
-import ./advice { Answer, Id, Key, Operation, Update, answer_after, reflects }
+import ./advice { Answer, Contents, Id, Key, Operation, Update, answer_after, reflects }
 import ./progress { Progress }
 import ./protocol { Decision, Outbox, Packet, PeerMessage, Report, Silence, ToReplica }
 import ./quorum { Cluster, Filing, Place, ReplicaId, View }
@@ -28,6 +28,10 @@ pub type Replica {
   role: Role,
   quiet_beats: Size = 0,             // since it last heard from the leader
   agreeing: Set<ReplicaId> = Set(),  // the others that have missed the leader in this silence
+
+  // Where it works out each record's answers. No answer depends on what's left here, but it's kept
+  // from view to view so that they all share their notes.
+  scratch: Map<Key, Contents> = Map(),
 
   // The reports that it last took over with, which only the claims read.
   started_from: ProofOnly<Map<ReplicaId, Report>> = proof_only(Map()),
@@ -228,7 +232,8 @@ fn Replica.answer_committed(edit self, key: Key, first: Size, edit out: Outbox) 
 
     operation = log[position]
     if progress.settle(operation.id) {
-      answer = answer_after(log[..position], operation.request)
+      edit contents = @scratch.get_or_insert(key, Contents {})
+      answer = answer_after(log[..position], operation.request, edit contents)
       prove (old self).can_answer(key, position, operation.id, answer)
       out.packets.push(:to_sender(operation.id, :answered(@view, answer)))
     }

@@ -1,5 +1,5 @@
 import ./advice { Answer, Id }
-import ./helpers { ids, note, notes_key, question }
+import ./helpers { ids, note, notes_answer, notes_key, question }
 import ./protocol { ToSender }
 
 // Five replicas whose messages to each other arrive at once, unless either end is cut off.
@@ -77,7 +77,7 @@ test "a question orders its record in the leader's arrival order, and no other r
   bench.tell(everyone, :offer(note(1)))
   bench.tell(everyone, :order(question(3)))
 
-  expect bench.answer(3) == :notes(["note 2", "note 1"])
+  expect bench.answer(3) == notes_answer(["note 2", "note 1"])
   expect everyone.all(id => bench.log(id) == [2, 1, 3])
   expect bench.replicas.all(replica => replica.records[:notes("bao")].arrivals.has(9))
 }
@@ -95,7 +95,7 @@ test "nothing is answered until a majority stores it, and lost appends are sent 
 
   bench.beat()
   expect bench.answer(1) == :receipt
-  expect bench.answer(3) == :notes(["note 1"])
+  expect bench.answer(3) == notes_answer(["note 1"])
 }
 
 test "a repeated question gets its first answer again" {
@@ -104,7 +104,7 @@ test "a repeated question gets its first answer again" {
   bench.tell([0], :order(note(2)))
   bench.replies.clear()
   bench.tell([0], :order(question(1)))
-  expect bench.answer(1) == :notes([])
+  expect bench.answer(1) == notes_answer([])
 }
 
 test "the next leader rebuilds an order that its own list contradicts" {
@@ -118,7 +118,7 @@ test "the next leader rebuilds an order that its own list contradicts" {
   expect bench.leaders() == [0, 1]
   expect everyone[1..].all(id => bench.log(id) == [1, 2])
   bench.tell(everyone, :order(question(3)))
-  expect bench.answer(3) == :notes(["note 1", "note 2"])
+  expect bench.answer(3) == notes_answer(["note 1", "note 2"])
 }
 
 test "a replaced leader answers nothing, and gives up its log when it hears of the new view" {
@@ -231,7 +231,7 @@ test "a leader doesn't count what was stored in an earlier view" {
   expect bench.answer(1) is none
 
   for id in [1, 2] { bench.tell([0], :peer(id, 5, :stored([(notes_key(), 1)]))) }
-  expect bench.answer(1) == :notes([])
+  expect bench.answer(1) == notes_answer([])
 }
 
 test "a gathering leader doesn't count a report for an earlier view" {

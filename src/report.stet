@@ -46,7 +46,7 @@ fn took_ms(history: History, call: Call) -> Int {
 fn answer_text(answer: Answer) -> Text {
   match answer {
     :receipt => "receipt"
-    :notes([]) => "no notes"
+    :notes(notes) if notes.size == 0 => "no notes"
     :notes(notes) => {
       last = notes.last_items(notes_shown).map(note => json.quote(note)).join(", ")
       if notes.size > notes_shown { "{notes.size} notes, ending {last}" } else { last }

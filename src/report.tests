@@ -1,3 +1,5 @@
+import ./helpers { notes_answer }
+
 test "a broken rule is reported in place of the all-clear" {
   expect summary(History { violations: [:lost(3), :reordered(1, 2)] }) == [
     "RULE BROKEN: #3 was answered, and then lost",
@@ -16,12 +18,12 @@ test "a broken rule is reported in place of the all-clear" {
 }
 
 test "a long list of notes is cut to its last five" {
-  expect answer_text(:notes(["a", "b", "c", "d", "e", "f"]))
+  expect answer_text(notes_answer(["a", "b", "c", "d", "e", "f"]))
     == `6 notes, ending "b", "c", "d", "e", "f"`
 }
 
 test "an answer's quotes and backslashes are escaped, and its letters are left alone" {
   expect answer_text(:value(`6"`)) == `"6\""`
   expect answer_text(:refused(`a\b`)) == `not changed, found "a\\b"`
-  expect answer_text(:notes(["maïs 玉米"])) == `"maïs 玉米"`
+  expect answer_text(notes_answer(["maïs 玉米"])) == `"maïs 玉米"`
 }

@@ -1,4 +1,4 @@
-import ./helpers { note, question }
+import ./helpers { note, notes_answer, question }
 import ./quorum { ReplicaId }
 
 const five = Cluster { size: 5 }
@@ -26,6 +26,6 @@ test "a question waits for the leader, whatever else it's told" {
   var sender = Sender(five, question(1))
   expect sender.message() == :order(question(1))
   for replica in 0..5 { expect sender.receive(filed(replica)) is none }
-  expect sender.receive(:answered(2, :notes([])))
-    == Outcome { answer: :notes([]), route: :slow(:reveals_data), view: 2 }
+  expect sender.receive(:answered(2, notes_answer([])))
+    == Outcome { answer: notes_answer([]), route: :slow(:reveals_data), view: 2 }
 }

@@ -1,6 +1,6 @@
 import ./advice { Answer }
 import ./audit { Violation }
-import ./helpers { note }
+import ./helpers { note, notes_answer }
 import ./scenario
 import ./sender { Outcome, Route }
 
@@ -25,7 +25,7 @@ test "an update takes one round trip, and a question two" {
   expect history.took_ms(1) == 10
   expect history.route(2) == :slow(:reveals_data)
   expect history.took_ms(2) == 20
-  expect history.answer(2) == :notes(["rust"])
+  expect history.answer(2) == notes_answer(["rust"])
 }
 
 test "only the updates that a question affects get ordered" {
@@ -120,7 +120,7 @@ test "receipts outlive a crash of every replica" {
   crashes = List.filled_by(size, id => "50 crash r{id}\n").join("")
   history =
     play("0 note amina one\n20 note amina two\n{crashes}90 restart all\n90 read amina notes", size)
-  expect history.answer(3) == :notes(["one", "two"])
+  expect history.answer(3) == notes_answer(["one", "two"])
 }
 
 // The replicas keep the rules, so to give the audit something to find, a test has to harm them.
@@ -153,7 +153,7 @@ test "the final audit finds an update that was lost, or put behind a later one" 
 test "the final audit finds an answer that doesn't fit the order" {
   found = found_after("0 note amina note 1\n20 read amina notes", simulation => {
     edit finish = simulation.history.calls[2].finish else panic("the read has its answer")
-    finish.outcome.answer = :notes([])
+    finish.outcome.answer = notes_answer([])
   })
 
   expect found == [:wrong_answer(2)]
@@ -184,7 +184,7 @@ test "a receipt from a later view is audited at each recovery after it, and at t
 test "a leader that's back before anyone misses it still hands over" {
   history = play("0 note amina rust\n20 crash leader\n21 restart all\n30 read amina notes")
   expect history.calls[2].finish?.outcome.view == 1
-  expect history.answer(2) == :notes(["rust"])
+  expect history.answer(2) == notes_answer(["rust"])
 }
 
 // In these two, the last step changes nothing, and just keeps the run going.
@@ -198,9 +198,9 @@ test "a new leader takes hold though packets are slower than the wait for a hear
     148 read amina notes
     20000 heal
     """
-  expect play(script, 3).answer(1) == :notes([])
+  expect play(script, 3).answer(1) == notes_answer([])
 }
 
 test "a question is answered through heavy jitter" {
-  expect play("0 jitter 3000\n0 read amina notes\n20000 heal").answer(1) == :notes([])
+  expect play("0 jitter 3000\n0 read amina notes\n20000 heal").answer(1) == notes_answer([])
 }

@@ -2,6 +2,7 @@
 // the replicas or the audit: it searches for any order of the calls that explains every answer.
 import random
 import ./advice { Answer, Request }
+import ./helpers { notes_answer }
 import ./network { Milliseconds }
 import ./quorum { Cluster }
 import ./scenario { Action, Step }
@@ -63,13 +64,17 @@ data Seen { request: Request, sent: Int, answered: Int, answer: Answer }
 // `left` is the calls that haven't been placed yet, and `stored` is the notes or the crop so far.
 data Search { left: List<Int>, stored: List<Text> }
 
+fn notes_in(answer: Answer) -> List<Text>? {
+  if answer is :notes(notes) { notes.last_items(notes.size) } else { none }
+}
+
 // What's stored after this call, or none if its answer can't have come from `stored`.
 fn after(stored: [Text], seen: Seen) -> List<Text>? {
   crop: Text? = stored.last()
   (expected, next): (Answer, List<Text>) = match seen.request {
     :note(_, text) => (:receipt, copy stored + [text])
     :set(_, _, value) => (:receipt, [value])
-    :read_notes(_) => (:notes(stored), stored)
+    :read_notes(_) => return if notes_in(seen.answer) == some(stored) { stored } else { none }
     :read_field(_, _) => (:value(crop), stored)
     :change(_, _, from, to) => if crop == from {
       (:changed, [to])
@@ -87,7 +92,7 @@ fn can_explain(calls: [Seen], search: Search, edit tried: Set<Search>) -> Bool {
 
   // Notes are never removed, so an order that a later read contradicts can be given up at once.
   for index in search.left {
-    if calls[index].answer is :notes(read)
+    if notes_in(calls[index].answer) is some(read)
         and read.first_items(search.stored.size) != search.stored {
       return false
     }
@@ -111,10 +116,16 @@ fn is_linearizable(calls: [Seen]) -> Bool {
 test "the model refuses a stale read, and notes that swapped after a receipt" {
   first = Seen { request: :note("amina", "a"), sent: 0, answered: 1, answer: :receipt }
   second = Seen { request: :note("amina", "b"), sent: 2, answered: 3, answer: :receipt }
-  read = Seen { request: :read_notes("amina"), sent: 4, answered: 5, answer: :notes(["a", "b"]) }
-  swapped = Seen { ..read, answer: :notes(["b", "a"]) }
+  read = Seen {
+    request: :read_notes("amina"),
+    sent: 4,
+    answered: 5,
+    answer: notes_answer(["a", "b"]),
+  }
+
+  swapped = Seen { ..read, answer: notes_answer(["b", "a"]) }
   expect is_linearizable([first, second, read])
-  expect not is_linearizable([first, second, Seen { ..read, answer: :notes(["a"]) }])
+  expect not is_linearizable([first, second, Seen { ..read, answer: notes_answer(["a"]) }])
   expect not is_linearizable([first, second, swapped])
   expect is_linearizable([first, Seen { ..second, sent: 0 }, swapped])
 }
