@@ -43,6 +43,29 @@ test "a stale answer is found" {
   expect check_answers(calls, orders([1, 2, 3, 5])) == [:wrong_answer(5)]
 }
 
+// What the audit finds if a read of twelve notes is answered with these.
+fn found_in_answer(texts: [Text]) -> List<Violation> {
+  var calls = Map<Id, Call>()
+  for id in 1..=12 { calls[id] = call(note(id), 2 * id, 2 * id + 1) }
+  calls[13] = call(question(13), 26, 27, notes_answer(texts))
+  check_answers(calls, orders(calls.keys()))
+}
+
+test "a wrong, missing, extra or misplaced note is found anywhere in an answer" {
+  var texts = List.filled_by(12, i => "note {i + 1}")
+  expect found_in_answer(texts) == []
+
+  at = each(0..12)
+  match each(0..4) {
+    0 => texts[at] = "frost"
+    1 => _ = texts.remove(at)
+    2 => texts.insert(at, "note 1")
+    else => texts.swap(at, (at + 1) % 12)
+  }
+
+  expect found_in_answer(texts) == [:wrong_answer(13)]
+}
+
 test "a quick answer that reveals data is found" {
   outcome = Outcome { answer: notes_answer([]), route: :quick(:every_replica), view: 0 }
   quick_read = Call { operation: question(5), sent: 0, finish: Finish { at: 1, outcome } }

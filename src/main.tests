@@ -7,6 +7,7 @@ const recovery: [u8] = embed "../scenarios/recovery.txt"
 const recovery_output: Str = embed "../test/golden/recovery.out"
 const crossed: [u8] = embed "../scenarios/crossed.txt"
 const crossed_output: Str = embed "../test/golden/crossed.out"
+const busy_output: Str = embed "../test/golden/busy.out"
 
 fn with_tool(scene: fn()) {
   scenarios.run(main, autostart: false, files: [("in", "0 note amina rust\n")], scene)
@@ -39,6 +40,16 @@ test "the timeline shows how a new leader rebuilt the order" with scenarios {
 test "the timeline shows what happens to updates that cross on the way" with scenarios {
   with_tool(() => {
     expect run_command("run -", input: crossed) == CommandResult { stdout: crossed_output }
+  })
+}
+
+test "each read of a growing record shows the notes that it had then" with scenarios {
+  with_tool(() => {
+    script = List.filled_by(7, i => {
+      "{50 * i} note amina aphids in plot {i}\n{50 * i + 20} read amina notes\n"
+    })
+
+    expect run_command("run -", input: script.join("")) == CommandResult { stdout: busy_output }
   })
 }
 

@@ -24,6 +24,20 @@ printf '100020 crash leader\n100020 read amina notes\n' >> in
 expect_text '100000 QUICK'
 expect_text '100000 notes, ending "99996", "99997", "99998", "99999", "100000"'
 
+# Plays $1 notes for one farmer, with a read after every $2.
+play_busy_record() {
+  seq 0 $(($1 - 1)) | awk -v every="$2" '
+    { print 40 * $1, "note amina aphids in plot", $1 }
+    NR % every == 0 { print 40 * $1 + 20, "read amina notes" }' > in
+  "$PROGRAM" run in > out
+  expect_text "$(($1 / $2)) SLOW"
+  expect_text "$1 notes, ending \"aphids in plot $(($1 - 5))\""
+  expect_all_answered
+}
+
+play_busy_record 16000 1
+play_busy_record 50000 10
+
 # 10,000 senders wait for a majority to come back.
 printf '0 crash r2\n0 crash r3\n0 crash r4\n' > in
 seq 10000 | awk '{ print int($1 / 4), "note amina", $1 }' >> in
