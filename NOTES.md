@@ -12,6 +12,7 @@ None.
 5. Nothing is applied twice, and an answer that was given stays true, whatever fails afterwards.
 6. An update with a quick receipt stays unordered until its own record is asked about, another
    update to that record falls back to the leader, or the leader is replaced.
+7. The audit checks the whole of every answer, including the notes that aren't printed.
 
 ## Other rules
 - **Each record has its own order.** The spec leaves an update unordered until a question that it
@@ -29,10 +30,12 @@ None.
 - **A leader that's heard is kept, however late it hears.** With `lag r0 3000`, r0 stays the leader
   and every question takes 6 seconds, though the other four are well.
 - **No replica loses its disk, and no sender crashes or reuses an id.** A crashed replica keeps its
-  view, logs and arrival lists. The rules above rest on this: one wiped disk and a leader crash
-  could lose an acknowledged update, and one that reused an id would get a receipt and be dropped.
+  view, logs and arrival lists. One wiped disk and a leader crash could lose an acknowledged update,
+  and an update that reused an id would get a receipt and be dropped.
 - **A scenario has no size limit.** The costs that README.md gives for many sets of one field, many
   slow updates at once, a long outage and idle time are accepted.
+- A record's memory grows in step with its notes and reads. 16,000 notes with a read after each, or
+  50,000 with a read after every tenth, run in 500 MB at most.
 - A leader sends a heartbeat every 20 ms. A replica that has missed four complains, and moves to the
   next view once enough others to make a majority have replied that they miss the leader too.
 - A sender that's waiting for the leader asks again every 60 ms.

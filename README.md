@@ -79,10 +79,13 @@ cost more, and each takes four times as much at twice the size:
 
 | Scenario | Cost | Why |
 |-|-|-|
-| 8,000 notes for one farmer, with a read after each | 1.3 GB | The audit keeps every answer |
 | 50,000 sets of one field, with a read after each | 10 s | Each answer replays the record's log |
 | 40,000 updates to one record at once, all slow | 20 s | Each ordering scans the arrival list |
 | 10,000 operations that pile up in a 100 s outage | 15 s | Each is sent again every 60 ms |
+
+Answers share their notes, so a busy record's memory only doubles at twice the size. 16,000 notes
+for one farmer, with a read after each, take 70 MB and 2 seconds. The time still goes up fourfold,
+since each answer is worked out and audited in full.
 
 Heartbeats are played even when nothing else happens, so a simulated day takes about 3 seconds.
 
@@ -115,10 +118,10 @@ repeated or delayed.
 - A leader that restarts calls for the next view, even if it was still gathering reports.
 
 **Where those proofs stop.** They take it that a replica keeps its state through a crash, that the
-network doesn't forge or alter a packet, and that no two operations share an id. The simulator is
-written that way, but that's only tested. Senders aren't part of the cluster's proof, which counts
-an operation as acknowledged once the replicas have sent the replies that a sender is proved to
-need. The proofs say that no answer is wrong, and not that one is ever given, or that nothing
+network doesn't forge or alter a packet, and that no sender crashes or reuses an id. The simulator
+is written that way, but that's only tested. Senders aren't part of the cluster's proof, which
+counts an operation as acknowledged once the replicas have sent the replies that a sender is proved
+to need. The proofs say that no answer is wrong, and not that one is ever given, or that nothing
 panics.
 
 **Checked in every run,** by an audit of each recovery and of the final order: nothing that was
@@ -132,14 +135,15 @@ findings, is tested by harming a run on purpose.
 up on a network that's only slow, that an update is quick when it can be, and when a leader is
 replaced. The tests play over a thousand storms of crashes, splits, loss, delay and repeats, and a
 separate model searches for an order that explains every answer. The simulated network, scenario
-files and the printed timeline are only tested too.
+files, the printed timeline, when a run ends and how a busy record's memory grows are only tested
+too.
 
 ## Where things are
 
 The nodes' rules use no clock or network: src/sender.stet, src/replica.stet and
 src/view_change.stet, built on src/quorum.stet, src/record.stet, src/progress.stet and
 src/recovery.stet. src/simulator.stet drives them over src/network.stet, and src/audit.stet checks
-what they did.
+what they did. src/notes.stet lets answers share their notes.
 
 src/promises.stet says what one step of a replica may do, in `can_become`, and the replica's code is
 proved to keep to it. src/safety.stet proves the cluster's rules from that alone, with its lemmas in
