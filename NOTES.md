@@ -10,9 +10,17 @@ None.
 3. Recovery keeps every acknowledged update.
 4. Recovery never puts an update after one that was sent later than its receipt.
 5. Nothing is applied twice, and an answer that was given stays true, whatever fails afterwards.
-6. An update with a quick receipt stays unordered until its own record is asked about, another
-   update to that record falls back to the leader, or the leader is replaced.
-7. The audit checks the whole of every answer, including the notes that aren't printed.
+6. An update with a quick receipt stays unordered until its own record is asked about, by itself or
+   in a profile, another update to that record falls back to the leader, or the leader is replaced.
+7. The audit checks the whole of every answer, including the notes that aren't printed. A profile
+   with a wrong, stale, missing or extra field, or with a mix of moments, is a broken rule.
+8. A profile shows the covered fields as they all stood at one moment between its sending and its
+   answer. It reflects every update to them that was acknowledged before it began. If it reflects an
+   update, it reflects every covered one that was acknowledged before that was sent.
+9. What a profile showed stays true, and no later question sees an earlier state.
+10. No profile is answered until a majority has stored all that it shows, and has confirmed the
+    leader since it began. That goes for an empty profile too, and one with nothing to order.
+11. A profile takes no place in any field.
 
 ## Other rules
 - **Each record has its own order.** The spec leaves an update unordered until a question that it
@@ -36,6 +44,17 @@ None.
   slow updates at once, a long outage and idle time are accepted.
 - A record's memory grows in step with its notes and reads. 16,000 notes with a read after each, or
   50,000 with a read after every tenth, run in 500 MB at most.
+- A profile is answered whenever a read would be. Each field is stored and sent again on its own,
+  as it is for a read, so the majority needn't be the same for each, and on a network that loses
+  packets a profile waits for its slowest field.
+- A profile that's sent again to the same leader keeps its first moment, and orders nothing more.
+  A new leader that recovered it shows the fields as they stood when it took over. One that didn't
+  takes it afresh.
+- Other farmers' records don't slow a profile. 10,000 profiles add no more than half to the time or
+  memory of 100,000 random operations with 100 failures.
+- `--profiles` leaves the seed's other steps as they are, though their ids and their packets' luck
+  change. The profiles come no later than the last other operation. Half cover every field, and
+  half name some of `crop`, `town` and `phone`, which is never set.
 - A leader sends a heartbeat every 20 ms. A replica that has missed four complains, and moves to the
   next view once enough others to make a majority have replied that they miss the leader too.
 - A sender that's waiting for the leader asks again every 60 ms.
