@@ -178,6 +178,19 @@ pub fn Record.order(edit self, operation: Operation) -> Size {
   @log.size - 1
 }
 
+// The leader's step for a profile: orders every arrival, and adds nothing of its own.
+pub fn Record.order_arrivals(edit self) {
+  claim @arrivals.is_empty() and @log.size == (old self).next_place()
+  claim (old self).keeps_turns_in(self)
+  claim every held: Operation {
+    if @holds(held) { (old self).holds(held) }
+  }
+
+  var batch = List<Operation>()
+  for _, arrival in @arrivals { batch.push(arrival.update) }
+  @extend(batch)
+}
+
 proof fn one_fewer_at_most(waiting: [Id], positions: Map<Id, Size>, logged: Id) {
   require every i in 0..waiting.size {
     every j in 0..i { waiting[i] != waiting[j] }

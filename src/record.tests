@@ -43,3 +43,11 @@ test "a replica that missed an update is back in step once the record is ordered
   follower.extend(leader.log)
   expect follower.file(note(4)) == leader.file(note(4))
 }
+
+test "ordering every arrival takes no place of its own" {
+  var record = with_arrivals([7, 3])
+  for _ in 0..2 { record.order_arrivals() }
+  expect ids(record.log) == [7, 3]
+  expect record.arrivals.is_empty()
+  expect record.file(note(4)) == 2
+}
