@@ -1,8 +1,11 @@
 // What farmers can ask of the advice line, and what each request does to the stored data.
 import ./notes { Notebook, Notes }
 
-// Names a record, which is the unit of ordering. A request reads or changes exactly one record.
-pub type Key = notes(farmer: Text) | field(farmer: Text, name: Text)
+// Names a record, which is the unit of ordering. A request is ordered in exactly one record.
+//
+// A profile takes no place in the fields that it shows, so a farmer's profiles have a record of
+// their own, which holds no data.
+pub type Key = notes(farmer: Text) | field(farmer: Text, name: Text) | profiles(farmer: Text)
 
 pub type Request =
   | note(farmer: Text, text: Text)
@@ -10,8 +13,18 @@ pub type Request =
   | read_notes(farmer: Text)
   | read_field(farmer: Text, field: Text)
   | change(farmer: Text, field: Text, from: Text?, to: Text)  // only if the field holds `from`
+  | profile(farmer: Text, named: List<Text>)                  // every field, if none is named
 
-pub type Answer = receipt | notes(Notes) | value(Text?) | changed | refused(found: Text?)
+pub type Answer =
+  | receipt
+  | notes(Notes)
+  | value(Text?)
+  | changed
+  | refused(found: Text?)
+  | profile(Fields)
+
+// The value of each covered field that's set, by the field's name.
+pub type Fields = Map<Text, Text>
 
 // A request keeps its id when it's sent again, so that it's only applied once.
 pub type Id = Size
@@ -28,7 +41,16 @@ pub fn Request.key(self) -> Key {
     :note(farmer, _) | :read_notes(farmer) => :notes(farmer)
     :set(farmer, field, _) | :read_field(farmer, field) | :change(farmer, field, _, _) =>
       :field(farmer, field)
+    :profile(farmer, _) => :profiles(farmer)
   }
+}
+
+// Whether this is a profile that shows that record.
+pub spec fn Request.covers(self, key: Key) -> Bool {
+  self is :profile(farmer, named)
+    and key is :field(owner, name)
+    and owner == farmer
+    and (named.is_empty() or named.has(name))
 }
 
 // Two requests share an order just if they're about the same thing of the same farmer's.
@@ -36,14 +58,15 @@ pub proof fn records_are_separate(a: Request, b: Request) {
   claim (a.key() == b.key()) == (subject_of(a) == subject_of(b))
 }
 
-// The farmer, and the field unless it's about their notes.
-spec fn subject_of(request: Request) -> (Text, Text?) {
+// The farmer, the field if it's about a single one, and whether it's a profile.
+spec fn subject_of(request: Request) -> (Text, Text?, Bool) {
   match request {
-    :note(farmer, _) => (farmer, none)
-    :read_notes(farmer) => (farmer, none)
-    :set(farmer, field, _) => (farmer, field)
-    :read_field(farmer, field) => (farmer, field)
-    :change(farmer, field, _, _) => (farmer, field)
+    :note(farmer, _) => (farmer, none, false)
+    :read_notes(farmer) => (farmer, none, false)
+    :set(farmer, field, _) => (farmer, field, false)
+    :read_field(farmer, field) => (farmer, field, false)
+    :change(farmer, field, _, _) => (farmer, field, false)
+    :profile(farmer, _) => (farmer, none, true)
   }
 }
 
@@ -51,7 +74,7 @@ spec fn subject_of(request: Request) -> (Text, Text?) {
 pub fn Request.reveals_data(self) -> Bool {
   match self {
     :note(_, _) | :set(_, _, _) => false
-    :read_notes(_) | :read_field(_, _) | :change(_, _, _, _) => true
+    :read_notes(_) | :read_field(_, _) | :change(_, _, _, _) | :profile(_, _) => true
   }
 }
 
@@ -70,6 +93,7 @@ pub fn Contents.answer(self, request: Request) -> Answer {
     :read_notes(_) => :notes(@notes.notes())
     :read_field(_, _) => :value(@value)
     :change(_, _, from, _) => if @value == from { :changed } else { :refused(@value) }
+    :profile(_, _) => panic("no one record answers a profile")
   }
 }
 
@@ -78,7 +102,7 @@ pub fn Contents.apply(edit self, request: Request) {
     :note(_, text) => @notes.push(text)
     :set(_, _, value) => @value = value
     :change(_, _, from, to) => if @value == from { @value = to }
-    :read_notes(_) | :read_field(_, _) => {}
+    :read_notes(_) | :read_field(_, _) | :profile(_, _) => {}
   }
 }
 
@@ -100,7 +124,8 @@ pub spec fn value_after(operations: [Operation]) -> Text? {
   }
 }
 
-// Whether `answer` reflects all of `earlier` and nothing else.
+// Whether `answer` reflects all of `earlier` and nothing else. What a profile shows comes from
+// other records, so it has claims of its own.
 pub spec fn reflects(answer: Answer, earlier: [Operation], request: Request) -> Bool {
   match request {
     :note(_, _) | :set(_, _, _) => answer is :receipt
@@ -111,7 +136,22 @@ pub spec fn reflects(answer: Answer, earlier: [Operation], request: Request) -> 
     } else {
       answer is :refused(found) and found == value_after(earlier)
     }
+    :profile(_, _) => answer is :profile(_)
   }
+}
+
+// What a field holds after these operations on it.
+pub fn value_of(operations: [Operation]) -> Text? {
+  claim result == value_after(operations)
+
+  var contents = Contents {}
+  for done, operation in operations {
+    invariant contents.value == value_after(operations[..done])
+
+    contents.apply(operation.request)
+  }
+
+  contents.value
 }
 
 // The answer to `request` if it's ordered just after `earlier`, which are on the same record.

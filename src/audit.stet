@@ -131,9 +131,13 @@ pub fn check_answers(calls: Map<Id, Call>, orders: Orders) -> List<Violation> {
 
       request = calls[id].operation.request
       if calls[id].finish?.outcome is some(outcome) {
-        if not outcome.answer.is_same_as(contents.answer(request)) {
-          violations.push(:wrong_answer(id))
+        fits = if request is :profile(_, _) {
+          outcome.answer is :profile(_)
+        } else {
+          outcome.answer.is_same_as(contents.answer(request))
         }
+
+        if not fits { violations.push(:wrong_answer(id)) }
 
         if outcome.route is :quick(_) and outcome.answer != :receipt {
           violations.push(:revealed_quickly(id))

@@ -8,6 +8,13 @@ const recovery_output: Str = embed "../test/golden/recovery.out"
 const crossed: [u8] = embed "../scenarios/crossed.txt"
 const crossed_output: Str = embed "../test/golden/crossed.out"
 const busy_output: Str = embed "../test/golden/busy.out"
+const whole_output: Str = embed "../test/golden/profiles/whole.out"
+const named_output: Str = embed "../test/golden/profiles/named.out"
+const unset_output: Str = embed "../test/golden/profiles/unset.out"
+const overtaken_output: Str = embed "../test/golden/profiles/overtaken.out"
+const recovered_output: Str = embed "../test/golden/profiles/recovered.out"
+const replaced_output: Str = embed "../test/golden/profiles/replaced.out"
+const unconfirmed_output: Str = embed "../test/golden/profiles/unconfirmed.out"
 
 fn with_tool(scene: fn()) {
   scenarios.run(main, autostart: false, files: [("in", "0 note amina rust\n")], scene)
@@ -133,6 +140,103 @@ test "the summary lists what's unanswered, and then what's unordered" with scena
       Unanswered when the run ended at 5130 ms: #2 #3
       Still unordered: #1
       """)
+  })
+}
+
+fn expect_output(stdout: Str, script: Str) {
+  with_tool(() => {
+    expect run_command("run -", input: script) == CommandResult { stdout }
+  })
+}
+
+test "a profile orders its farmer's fields and nothing else, and takes no place" with scenarios {
+  expect_output(whole_output, """
+    0 set amina town Kisumu
+    20 set amina crop maize
+    40 set amina crop beans
+    60 note amina aphids
+    80 set bao crop rice
+    100 profile amina
+    140 set amina crop rice
+    160 profile amina
+    200 profile amina
+    """)
+}
+
+test "a profile of named fields leaves the others unordered" with scenarios {
+  expect_output(named_output, """
+    0 set amina crop maize
+    20 set amina acres 3
+    40 set amina town Meru
+    60 profile amina town phone crop
+    100 read amina crop
+    """)
+}
+
+test "a whole profile leaves out unset fields, and sorts the rest by code point" with scenarios {
+  expect_output(unset_output, """
+    0 read amina phone
+    30 change amina crop maize beans
+    60 profile amina
+    90 set amina profile "new"
+    110 set amina Zone 4
+    130 change amina acres - 3
+    160 profile amina
+    """)
+}
+
+test "updates that reach the leader after a profile aren't in it, and stay unordered"
+    with scenarios {
+  expect_output(overtaken_output, """
+    0 set amina crop maize
+    20 set amina town Kisumu
+    100 change amina crop maize beans
+    101 profile amina
+    103 set amina town Meru
+    104 set amina acres 3
+    """)
+}
+
+test "a profile shows what a new leader recovered" with scenarios {
+  expect_output(recovered_output, """
+    0 lag r1 40
+    0 set amina crop maize
+    20 lag r1 0
+    20 set amina crop beans
+    35 set amina town Meru
+    60 crash leader
+    100 profile amina
+    """)
+}
+
+test "a leader that was replaced doesn't answer a profile" with scenarios {
+  expect_output(replaced_output, """
+    0 split r0
+    200 lag r0 1000
+    200 set amina crop maize
+    220 lag r0 0
+    300 profile amina
+    """)
+}
+
+test "with no majority, even a profile with nothing to order is unanswered" with scenarios {
+  expect_output(unconfirmed_output, """
+    0 set amina crop maize
+    20 profile amina
+    60 crash r2
+    60 crash r3
+    60 crash r4
+    100 profile amina
+    130 profile bao
+    """)
+}
+
+test "a profile that names a field twice, or names notes, is refused" with scenarios {
+  with_tool(() => {
+    script = "0 profile amina crop town\n10 profile amina crop town crop\n"
+    expect run_command("run -", input: script) == refusal("line 2: a field is named twice")
+    expect run_command("run -", input: "0 profile amina notes")
+      == refusal("line 1: a field can't be called notes")
   })
 }
 

@@ -1,13 +1,17 @@
 // The rules that each replica follows. It has no clock and no network: it's handed messages and
 // beats, and puts what it sends in an outbox.
-part view_change, promises
+part profiles, view_change, promises
 
-import ./advice { Answer, Contents, Id, Key, Operation, Update, answer_after, reflects }
+import ./advice {
+  Answer, Contents, Fields, Id, Key, Operation, Update, answer_after, reflects, value_of,
+}
+import ./cuts { Cut, Cuts, Slot }
 import ./progress { Progress }
 import ./protocol { Decision, Outbox, Packet, PeerMessage, Report, Silence, ToReplica }
 import ./quorum { Cluster, Filing, Place, ReplicaId, View }
 import ./record { Record, includes }
 import ./recovery
+import ./waits { Need, Waits }
 
 type Role =
   | following
@@ -32,6 +36,10 @@ pub type Replica {
   // Where it works out each record's answers. No answer depends on what's left here, but it's kept
   // from view to view so that they all share their notes.
   scratch: Map<Key, Contents> = Map(),
+
+  // What it needs to answer profiles while it leads. Both begin afresh in each view.
+  cuts: Cuts = Cuts(),
+  waits: Waits = Waits(),
 
   // The reports that it last took over with, which only the claims read.
   started_from: ProofOnly<Map<ReplicaId, Report>> = proof_only(Map()),
@@ -67,7 +75,11 @@ pub fn Replica.receive(edit self, message: ToReplica, edit out: Outbox) {
 
   match message {
     :offer(update) => @file(update, edit out)
-    :order(operation) => @order(operation, edit out)
+    :order(operation) => if operation.request is :profile(farmer, named) {
+      @order_profile(operation, farmer, named, edit out)
+    } else {
+      @order(operation, edit out)
+    }
     :peer(from, view, body) => {
       if view > @view { @enter_view(view, edit out) }
       if view == @view { @hear(from, body, edit out) }
@@ -131,7 +143,9 @@ fn Replica.file(edit self, update: Update, edit out: Outbox) {
   // The new leader may already have this replica's report, and would never learn of the update.
   if @role is :joining | :gathering(_) { return }
 
-  place = @records.get_or_insert(update.request.key(), Record()).file(update)
+  key = update.request.key()
+  if @role is :leading(_) { @cuts.add_record(key) }
+  place = @records.get_or_insert(key, Record()).file(update)
   out.packets.push(:to_sender(update.id, :filed(@id, Filing { view: @view, place })))
 }
 
@@ -143,6 +157,7 @@ fn Replica.order(edit self, operation: Operation, edit out: Outbox) {
 
   :leading(progress) = edit @role else return
   key = operation.request.key()
+  @cuts.add_record(key)
   edit record = @records.get_or_insert(key, Record())
   old_size = record.log.size
   position = record.order(operation)
@@ -210,7 +225,9 @@ fn Replica.confirm(edit self, follower: ReplicaId, key: Key, stored: Size, edit 
     before.majority_stays(progress, other, (old self).record(other).log.size, size)
   }
 
+  ready = @waits.release(key, was_committed, progress.committed(key, log_size))
   @answer_committed(key, was_committed, edit out)
+  for slot in ready { @answer_profile(slot, edit out) }
 }
 
 // Sends the answers that are owed for the committed part of `key`'s log, from position `first` on.

@@ -1,6 +1,6 @@
 // Tells the story of a run: which path each operation took and why, and what the leaders decided.
 import json
-import ./advice { Answer, Id, Key }
+import ./advice { Answer, Fields, Id, Key }
 import ./audit { Violation }
 import ./history { Call, Event, History }
 import ./protocol { Decision }
@@ -34,7 +34,8 @@ fn event_text(cluster: Cluster, history: History, event: Event) -> Text {
 fn finish_text(cluster: Cluster, history: History, call: Call) -> Text {
   outcome = call.finish?.outcome else panic("only a call with an answer is logged as finished")
   path = if outcome.route is :quick(_) { "QUICK" } else { "SLOW" }
-  "  #{call.operation.id} {path} in {took_ms(history, call)} ms -> {answer_text(outcome.answer)} "
+  named: [Text] = if call.operation.request is :profile(_, fields) { fields } else { [] }
+  "  #{call.operation.id} {path} in {took_ms(history, call)} ms -> {answer_text(outcome.answer, named)} "
     + "({reason_text(cluster, outcome.route)})"
 }
 
@@ -43,7 +44,8 @@ fn took_ms(history: History, call: Call) -> Int {
   history.timeline[finish.at].at - history.timeline[call.sent].at
 }
 
-fn answer_text(answer: Answer) -> Text {
+// `named` is the fields that a profile asked for, which are shown even if they're unset.
+fn answer_text(answer: Answer, named: [Text] = []) -> Text {
   match answer {
     :receipt => "receipt"
     :notes(notes) if notes.size == 0 => "no notes"
@@ -54,7 +56,14 @@ fn answer_text(answer: Answer) -> Text {
     :value(value) => value_text(value)
     :changed => "changed"
     :refused(found) => "not changed, found {value_text(found)}"
+    :profile(fields) => profile_text(fields, named)
   }
+}
+
+fn profile_text(fields: Fields, named: [Text]) -> Text {
+  names = if named.is_empty() { fields.keys().sorted() } else { named.sorted() }
+  if names.is_empty() { return "no fields" }
+  names.map(name => "{name} {value_text(fields.get(name))}").join(", ")
 }
 
 fn value_text(value: Text?) -> Text {
@@ -92,6 +101,7 @@ fn key_text(key: Key) -> Text {
   match key {
     :notes(farmer) => "{farmer}'s notes"
     :field(farmer, name) => "{farmer}'s {name}"
+    :profiles(farmer) => "{farmer}'s profiles"
   }
 }
 

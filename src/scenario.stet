@@ -22,6 +22,7 @@ pub table Problem | message: Str {
   bad_percent     | "a percentage is from 0 to 100"
   reserved_field  | "a field can't be called notes"
   reserved_value  | "a value can't be -, which stands for an unset field"
+  repeated_field  | "a field is named twice"
 }
 
 pub data BadLine { number: Int, problem: Problem }
@@ -58,6 +59,7 @@ fn parse_action(words: [Str], cluster: Cluster) -> Action {
       expected: Text? = if from == "-" { none } else { from }
       :ask(:change(farmer, parse_field(field), expected, parse_value(to)))
     }
+    ["profile", farmer, ..] => :ask(:profile(farmer, parse_fields(words[2..])))
     ["crash", "leader"] => :crash_leader
     ["crash", replica] => :crash(parse_replica(replica, cluster))
     ["restart", "all"] => :restart_all
@@ -75,6 +77,12 @@ fn parse_action(words: [Str], cluster: Cluster) -> Action {
 fn parse_field(word: Str) -> Text {
   if word == "notes" { fail Problem.reserved_field }
   word
+}
+
+fn parse_fields(words: [Str]) -> List<Text> {
+  fields = words.map(word => parse_field(word))
+  if Set.of(fields).size < fields.size { fail Problem.repeated_field }
+  fields
 }
 
 fn parse_value(word: Str) -> Text {
@@ -123,6 +131,7 @@ pub fn request_text(request: Request) -> Text {
     :read_notes(farmer) => "read {farmer} notes"
     :read_field(farmer, field) => "read {farmer} {field}"
     :change(farmer, field, from, to) => "change {farmer} {field} {from else "-"} {to}"
+    :profile(farmer, named) => "profile {farmer}" + named.map(field => " {field}").join("")
   }
 }
 

@@ -7,6 +7,8 @@ const every_action = """
   10 read amina crop
   20 change amina crop maize beans
   20 change amina town - Kisumu
+  20 profile amina
+  20 profile amina town profile crop
   30 crash r4
   30 crash leader
   40 restart r4
@@ -39,17 +41,20 @@ fn problem_with(line: Str) -> Problem? {
 }
 
 test problem_with {
-  "heal"                          => :bad_time
-  "-5 heal"                       => :bad_time
-  "4294967296 heal"               => :bad_time
-  "4 heal"                        => :out_of_order
-  "5"                             => :unknown_action
-  "5 note amina"                  => :unknown_action
-  "5 set amina crop sweet potato" => :unknown_action
-  "5 crash r5"                    => :unknown_replica
-  "5 split r0 1"                  => :unknown_replica
-  "5 lag r0 soon"                 => :bad_delay
-  "5 loss 101"                    => :bad_percent
-  "5 set amina notes none"        => :reserved_field
-  "5 change amina crop maize -"   => :reserved_value
+  "heal"                           => :bad_time
+  "-5 heal"                        => :bad_time
+  "4294967296 heal"                => :bad_time
+  "4 heal"                         => :out_of_order
+  "5"                              => :unknown_action
+  "5 note amina"                   => :unknown_action
+  "5 set amina crop sweet potato"  => :unknown_action
+  "5 crash r5"                     => :unknown_replica
+  "5 split r0 1"                   => :unknown_replica
+  "5 lag r0 soon"                  => :bad_delay
+  "5 loss 101"                     => :bad_percent
+  "5 set amina notes none"         => :reserved_field
+  "5 change amina crop maize -"    => :reserved_value
+  "5 profile"                      => :unknown_action
+  "5 profile amina crop notes"     => :reserved_field
+  "5 profile amina crop town crop" => :repeated_field
 }

@@ -81,6 +81,7 @@ fn after(stored: [Text], seen: Seen) -> List<Text>? {
     } else {
       (:refused(crop), stored)
     }
+    :profile(_, _) => panic("these storms have no profiles")
   }
 
   if seen.answer == expected { next } else { none }

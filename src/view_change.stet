@@ -216,6 +216,12 @@ fn Replica.start_view(edit self, logs: Map<Key, List<Operation>>, take role: Rol
   @records = Map.of_pairs(logs.map((key, log) => (key, Record(log))))
   @active_view = @view
   @role = role
+
+  @cuts = Cuts()
+  @waits = Waits()
+  if @role is :leading(_) {
+    for key, log in logs { @cuts.add_record(key, log.size) }
+  }
 }
 
 fn Replica.logs(self) -> Map<Key, List<Operation>> {
