@@ -7,6 +7,8 @@ const recovery: [u8] = embed "../scenarios/recovery.txt"
 const recovery_output: Str = embed "../test/golden/recovery.out"
 const crossed: [u8] = embed "../scenarios/crossed.txt"
 const crossed_output: Str = embed "../test/golden/crossed.out"
+const moved: Str = embed "../scenarios/moved.txt"
+const moved_output: Str = embed "../test/golden/moved.out"
 const busy_output: Str = embed "../test/golden/busy.out"
 const whole_output: Str = embed "../test/golden/profiles/whole.out"
 const named_output: Str = embed "../test/golden/profiles/named.out"
@@ -229,6 +231,10 @@ test "with no majority, even a profile with nothing to order is unanswered" with
     100 profile amina
     130 profile bao
     """)
+}
+
+test "a profile shows one moment, where two reads show two" with scenarios {
+  expect_output(moved_output, moved)
 }
 
 test "a profile that names a field twice, or names notes, is refused" with scenarios {
