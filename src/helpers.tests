@@ -8,6 +8,16 @@ pub fn note(id: Id) -> Update { Operation { id, request: :note("amina", "note {i
 
 pub fn question(id: Id) -> Operation { Operation { id, request: :read_notes("amina") } }
 
+pub fn set(id: Id, field: Str, value: Str) -> Update {
+  Operation { id, request: :set("amina", field, value) }
+}
+
+pub fn profile(id: Id, named: [Text] = []) -> Operation {
+  Operation { id, request: :profile("amina", named) }
+}
+
+pub fn profile_answer(fields: List<(Text, Text)>) -> Answer { :profile(Map.of_pairs(fields)) }
+
 pub fn ids(operations: [Operation]) -> List<Id> { operations.map(operation => operation.id) }
 
 pub fn notes_answer(texts: [Text]) -> Answer {

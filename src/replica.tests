@@ -1,5 +1,5 @@
 import ./advice { Answer, Id }
-import ./helpers { ids, note, notes_answer, notes_key, question }
+import ./helpers { ids, note, notes_answer, notes_key, profile, profile_answer, question, set }
 import ./protocol { ToSender }
 
 // Five replicas whose messages to each other arrive at once, unless either end is cut off.
@@ -316,4 +316,88 @@ test "a repeated request is answered again, and those behind it are not" {
   bench.replies.clear()
   bench.tell([0], :order(note(1)))
   expect bench.replies == [(Id(1), ToSender.answered(0, :receipt))]
+}
+
+// Followers 1 and 2 tell the leader that they have this much of the log.
+fn Bench.confirm(edit self, key: Key, size: Size) {
+  for id in [1, 2] { @tell([0], :peer(id, 0, :stored([(key, size)]))) }
+}
+
+test "a profile waits for each of its fields, and for its leader to be confirmed" {
+  var bench = Bench { ..Bench(), cut_off: [0] }
+  bench.tell([0], :order(set(1, "crop", "maize")))
+  bench.tell([0], :offer(set(2, "town", "Meru")))
+  bench.tell([0], :order(profile(3)))
+
+  var keys: List<Key> = [:field("amina", "crop"), :field("amina", "town"), :profiles("amina")]
+  last = keys.remove(each(0..3))
+  for key in keys { bench.confirm(key, 1) }
+  bench.tell([0], :order(profile(3)))
+  expect bench.answer(3) is none
+
+  bench.confirm(last, 1)
+  expect bench.answer(3) == profile_answer([("crop", "maize"), ("town", "Meru")])
+}
+
+test "a profile doesn't wait for a field that it doesn't name, or for a later update" {
+  var bench = Bench { ..Bench(), cut_off: [0] }
+  bench.tell([0], :order(set(1, "town", "Meru")))
+  bench.tell([0], :order(profile(2, ["crop"])))
+  bench.tell([0], :order(set(3, "crop", "rice")))
+  bench.confirm(:profiles("amina"), 1)
+  expect bench.answer(2) == profile_answer([])
+}
+
+test "a late confirmation of one profile doesn't count for the next" {
+  var bench = Bench()
+  bench.tell([0], :order(profile(1)))
+  bench.cut_off = [0]
+  bench.tell([0], :order(profile(2)))
+  bench.confirm(:profiles("amina"), 1)
+  expect bench.answer(1) == profile_answer([]) and bench.answer(2) is none
+}
+
+test "a repeated profile gets its first answer again, and orders nothing" {
+  var bench = Bench()
+  bench.tell(everyone, :offer(set(1, "crop", "maize")))
+  bench.tell([0], :order(profile(2)))
+  bench.tell([0], :order(set(3, "crop", "rice")))
+  bench.tell(everyone, :offer(set(4, "town", "Meru")))
+  bench.replies.clear()
+  bench.tell([0], :order(profile(2)))
+  expect bench.answer(2) == profile_answer([("crop", "maize")])
+  expect bench.replicas[0].records[:field("amina", "town")].arrivals.has(4)
+}
+
+test "a new leader answers a profile that it recovered as things stood when it took over" {
+  var bench = Bench()
+  bench.tell(everyone, :offer(set(1, "crop", "maize")))
+  bench.tell([0], :order(profile(2)))
+  bench.tell(everyone, :offer(set(3, "town", "Meru")))
+  bench.cut_off = [0]
+  bench.beat(6)
+
+  bench.tell([1], :order(set(4, "crop", "rice")))
+  bench.tell([1], :order(set(5, "acres", "3")))
+  bench.replies.clear()
+  bench.tell([1], :order(profile(2)))
+  expect bench.answer(2) == profile_answer([("crop", "maize"), ("town", "Meru")])
+}
+
+test "a leader that leads again has forgotten its old cuts, and has to be confirmed again" {
+  var bench = Bench()
+  bench.tell([0], :order(profile(1)))
+  bench.tell(everyone, :offer(set(2, "crop", "maize")))
+  bench.cut_off = [0]
+  for id in [1, 2] {
+    bench.tell([0], :peer(id, 5, :report(bench.replicas[id].report())))
+  }
+
+  bench.replies.clear()
+  bench.tell([0], :order(profile(1)))
+  expect bench.answer(1) is none
+
+  bench.cut_off = []
+  bench.beat(2)
+  expect bench.answer(1) == profile_answer([("crop", "maize")])
 }

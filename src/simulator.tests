@@ -1,6 +1,6 @@
 import ./advice { Answer }
 import ./audit { Violation }
-import ./helpers { note, notes_answer }
+import ./helpers { note, notes_answer, profile_answer }
 import ./scenario
 import ./sender { Outcome, Route }
 
@@ -203,4 +203,35 @@ test "a new leader takes hold though packets are slower than the wait for a hear
 
 test "a question is answered through heavy jitter" {
   expect play("0 jitter 3000\n0 read amina notes\n20000 heal").answer(1) == notes_answer([])
+}
+
+test "a profile takes as long as a read, however many fields it covers" {
+  (size, count): (u8, Int) = (each(1, 2, 5), each(0, 1, 300))
+  sets = List.filled_by(count, i => "0 set amina field{i} {i}\n").join("")
+  history = play("{sets}20 profile amina\n20 read bao crop", size)
+  expect history.answer(count + 1)
+    == profile_answer(List.filled_by(count, i => ("field{i}", "{i}")))
+  expect history.route(count + 1) == :slow(:reveals_data)
+  expect history.took_ms(count + 1) == if size == 1 { 10 } else { 20 }
+  expect history.took_ms(count + 1) == history.took_ms(count + 2)
+}
+
+test "a profile is answered though its sender asks again many times before it's confirmed" {
+  history = play("0 set amina crop maize\n20 lag r0 1000\n20 profile amina\n20 read bao crop")
+  expect history.answer(2) == profile_answer([("crop", "maize")])
+  expect history.took_ms(2) == 2020 and history.took_ms(3) == 2020
+}
+
+test "a profile that waited out an outage is answered as it was taken" {
+  history = play("""
+    0 set amina crop maize
+    20 crash r2
+    20 crash r3
+    20 crash r4
+    30 profile amina
+    40 change amina crop maize rice
+    500 restart all
+    """)
+  expect history.answer(2) == profile_answer([("crop", "maize")])
+  expect history.answer(3) == :changed
 }
