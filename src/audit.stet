@@ -1,6 +1,8 @@
 // Holds a leader's order against what the senders saw, so that a run can say if a rule was broken.
-import ./advice { Contents, Id, Key, Operation, notes_after, reflects, value_after }
-import ./history { Call }
+part moments
+
+import ./advice { Contents, Fields, Id, Key, Operation, notes_after, reflects, value_after }
+import ./history { Call, Finish, Instant }
 import ./quorum { View }
 
 pub type Violation =
@@ -9,6 +11,7 @@ pub type Violation =
   | misplaced(Id)
   | reordered(acknowledged: Id, sent_later: Id)
   | wrong_answer(Id)
+  | wrong_profile(Id)
   | revealed_quickly(Id)
 
 // Each record's operations, as one leader has them.
@@ -110,7 +113,8 @@ spec fn explains_answers(calls: Map<Id, Call>, order: [Id]) -> Bool {
   }
 }
 
-// Checks that each answer is the one that `orders` gives, and that only receipts were quick.
+// Checks that each answer is the one that `orders` gives, and that only receipts were quick. A
+// profile's fields are left to `check_profiles`.
 pub fn check_answers(calls: Map<Id, Call>, orders: Orders) -> List<Violation> {
   claim if result.is_empty() {
     every _, order in orders { explains_answers(calls, order) }

@@ -1,6 +1,5 @@
 import ./advice { Answer, Operation }
-import ./helpers { note, notes_answer, notes_key, question }
-import ./history { Finish, Instant }
+import ./helpers { note, notes_answer, notes_key, profile, profile_answer, question, set }
 import ./sender { Outcome, Route }
 
 fn call(operation: Operation, sent: Instant, at: Instant, answer: Answer = :receipt) -> Call {
@@ -80,4 +79,105 @@ test "an update in another farmer's order is found" {
 test "an update in another farmer's order is found, even if it's in its own too" {
   both: Orders = Map.of_pairs([(notes_key(), [1, 2, 3]), (:notes("bao"), [3])])
   expect check_orders(notes(), both, 1) == [:misplaced(3), :repeated(3)]
+}
+
+// What the audit finds of these calls, if each record orders them as they're listed.
+fn found_among(listed: [Call]) -> List<Violation> {
+  calls = Map.of(listed, call => (call.operation.id, call))
+  var all = Orders()
+  for id, each_call in calls {
+    all.get_or_insert(each_call.operation.request.key(), []).push(id)
+  }
+
+  check_orders(calls, all, 9) + check_answers(calls, all) + check_profiles(calls, all)
+}
+
+// A profile's call, whose answer is written as in "crop=maize town=Meru".
+fn shown(operation: Operation, sent: Instant, at: Instant, answer: Str) -> Call {
+  fields = answer.words().map(word => (copy word.cut('=').0, copy (word.cut('=').1 else "")))
+  call(operation, sent, at, profile_answer(fields))
+}
+
+// Amina grows maize in Kisumu, moves to Meru, and then plants rice. Bao has three acres.
+fn move() -> List<Call> {
+  [
+    call(Operation { id: 1, request: :set("bao", "acres", "3") }, 0, 1),
+    call(set(2, "crop", "maize"), 2, 3),
+    call(set(3, "town", "Kisumu"), 4, 5),
+    call(set(4, "town", "Meru"), 20, 30),
+    call(set(5, "crop", "rice"), 40, 50),
+  ]
+}
+
+fn passes(sent: Instant, at: Instant, named: List<Text>, answer: Str) -> Bool {
+  found = found_among(move() + [shown(profile(6, named), sent, at, answer)])
+  expect found is [] | [:wrong_profile(6)]
+  found.is_empty()
+}
+
+test passes {
+  10, 60, [], "crop=maize town=Kisumu"             => true
+  10, 60, [], "crop=maize town=Meru"               => true
+  10, 60, [], "crop=rice town=Meru"                => true
+  10, 60, [], "crop=rice town=Kisumu"              => false  // two moments
+  10, 60, [], "crop=beans town=Meru"               => false  // never set
+  29, 60, [], "crop=maize town=Kisumu"             => true
+  31, 60, [], "crop=maize town=Kisumu"             => false  // stale
+  10, 41, [], "crop=rice town=Meru"                => true
+  10, 39, [], "crop=rice town=Meru"                => false  // not sent yet
+  10, 60, [], "crop=maize"                         => false
+  10, 60, [], ""                                   => false
+  10, 60, [], "acres=3 crop=rice town=Meru"        => false
+  10, 60, ["town", "phone"], "town=Meru"           => true
+  10, 60, ["town", "phone"], ""                    => false
+  10, 60, ["town", "phone"], "phone=7 town=Meru"   => false
+  10, 60, ["town", "phone"], "crop=rice town=Meru" => false
+}
+
+test "a value that comes back can explain a profile, once its second setting has been sent" {
+  back = move() + [call(set(6, "town", "Kisumu"), 70, 80)]
+  expect found_among(back + [shown(profile(7), 10, 71, "crop=rice town=Kisumu")]) == []
+  expect found_among(back + [shown(profile(7), 10, 69, "crop=rice town=Kisumu")])
+    == [:wrong_profile(7)]
+}
+
+// Neither update has a receipt, so any one of these answers would pass alone.
+fn unacknowledged() -> List<Call> {
+  [
+    Call { operation: set(1, "crop", "rice"), sent: 0 },
+    Call { operation: set(2, "town", "Meru"), sent: 1 },
+  ]
+}
+
+test "a question that sees an earlier state than another did is found" {
+  read = Operation { id: 3, request: :read_field("amina", "crop") }
+  (rice, nothing) = (shown(profile(4), 2, 3, "crop=rice"), shown(profile(5), 6, 7, ""))
+  expect found_among(unacknowledged() + [rice, nothing]) == [:wrong_profile(5)]
+  expect found_among(unacknowledged() + [call(read, 4, 5, :value("rice")), nothing])
+    == [:wrong_profile(5)]
+  expect found_among([call(read, 4, 5, :value(none))] + unacknowledged() + [rice])
+    == [:wrong_profile(4)]
+}
+
+test "two profiles that disagree on which update came first are found" {
+  both = [shown(profile(3), 2, 5, "crop=rice"), shown(profile(4), 3, 4, "town=Meru")]
+  expect found_among(unacknowledged() + both) == [:wrong_profile(4)]
+}
+
+test "a profile that a later view answered may show more than one that's behind it in the order" {
+  var retaken = shown(profile(3), 2, 5, "crop=rice")
+  if edit retaken.finish is some(finish) { finish.outcome.view = 2 }
+  expect found_among(unacknowledged() + [retaken, shown(profile(4), 3, 4, "")]) == []
+}
+
+test "a wrong profile doesn't get the next one blamed" {
+  wrong = shown(profile(6), 10, 60, "crop=rice town=Kisumu")
+  expect found_among(move() + [wrong, shown(profile(7), 11, 12, "crop=maize town=Kisumu")])
+    == [:wrong_profile(6)]
+}
+
+test "a quick profile is found" {
+  var quick = shown(profile(1), 0, 1, "")
+  if edit quick.finish is some(finish) { finish.outcome.route = :quick(:every_replica) }
+  expect found_among([quick]) == [:revealed_quickly(1)]
 }

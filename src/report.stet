@@ -174,6 +174,7 @@ fn violation_text(violation: Violation) -> Text {
     :misplaced(id) => "#{id} was ordered on the wrong record"
     :reordered(first, later) => "#{first} was put after #{later}, which was sent after its answer"
     :wrong_answer(id) => "#{id} got an answer that doesn't fit the final order"
+    :wrong_profile(id) => "#{id} got a profile that doesn't fit one moment of the final order"
     :revealed_quickly(id) => "#{id} revealed stored data on the quick path"
   }
 }

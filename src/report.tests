@@ -17,6 +17,11 @@ test "a broken rule is reported in place of the all-clear" {
     ]
 }
 
+test "a profile that fits no moment is reported" {
+  expect summary(History { violations: [:wrong_profile(6)] })
+    == ["RULE BROKEN: #6 got a profile that doesn't fit one moment of the final order"]
+}
+
 test "a long list of notes is cut to its last five" {
   expect answer_text(notes_answer(["a", "b", "c", "d", "e", "f"]))
     == `6 notes, ending "b", "c", "d", "e", "f"`

@@ -44,11 +44,13 @@ type Simulation {
 spec fn audits_passed() -> Bool {
   every audit.check_orders(_, _, _) returned found { found.is_empty() }
     and every audit.check_answers(_, _) returned found { found.is_empty() }
+    and every audit.check_profiles(_, _) returned found { found.is_empty() }
 }
 
 pub fn run(cluster: Cluster, steps: [Step], seed: Int) -> History {
   // A run that reports no broken rule was audited, and no audit found one.
   claim audit.check_orders returned _ and audit.check_answers returned _
+  claim audit.check_profiles returned _
   claim if result.violations.is_empty() { audits_passed() }
 
   var simulation = Simulation(cluster, steps, seed)
@@ -193,5 +195,7 @@ fn Simulation.finish(edit self) {
   @history.unordered.sort()
 
   @audit_orders(leader, @replicas[leader].active_view)
-  @history.violations.append(audit.check_answers(@history.calls, @orders(leader)))
+  orders = @orders(leader)
+  @history.violations.append(audit.check_answers(@history.calls, orders))
+  @history.violations.append(audit.check_profiles(@history.calls, orders))
 }

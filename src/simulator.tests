@@ -159,6 +159,15 @@ test "the final audit finds an answer that doesn't fit the order" {
   expect found == [:wrong_answer(2)]
 }
 
+test "the final audit finds a profile that doesn't fit the order" {
+  found = found_after("0 set amina crop maize\n20 profile amina", simulation => {
+    edit finish = simulation.history.calls[2].finish else panic("the profile has its answer")
+    finish.outcome.answer = profile_answer([])
+  })
+
+  expect found == [:wrong_profile(2)]
+}
+
 // The harm is done to the followers and undone by a late repeat, so only the recovery shows it.
 test "a recovery that loses an update is found, even if the update turns up again" {
   found = found_after("{two_notes}\n60 crash leader", simulation => {
