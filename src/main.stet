@@ -25,6 +25,7 @@ type Command =
 data Mix {
   operations: workload.Count = 40,  // how many updates and questions to send
   failures: workload.Count = 2,     // how many crashes and network faults to add
+  profiles: workload.Count = 0,     // how many profiles to add
   print_scenario: Bool,             // print the mix as a scenario, and don't play it
 }
 
@@ -88,7 +89,7 @@ fn main() -> u8 {
       play(options, cluster, steps)
     }
     :random(mix) => {
-      steps = workload.generate(cluster, mix.operations, mix.failures, options.seed)
+      steps = workload.generate(cluster, mix.operations, mix.failures, options.seed, mix.profiles)
       if not mix.print_scenario { return play(options, cluster, steps) }
 
       print_lines(steps.map(scenario.step_text))

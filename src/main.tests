@@ -10,6 +10,7 @@ const crossed_output: Str = embed "../test/golden/crossed.out"
 const moved: Str = embed "../scenarios/moved.txt"
 const moved_output: Str = embed "../test/golden/moved.out"
 const busy_output: Str = embed "../test/golden/busy.out"
+const seed_7_output: Str = embed "../test/golden/seed_7.out"
 const whole_output: Str = embed "../test/golden/profiles/whole.out"
 const named_output: Str = embed "../test/golden/profiles/named.out"
 const unset_output: Str = embed "../test/golden/profiles/unset.out"
@@ -277,8 +278,12 @@ test "too many replicas are refused with the range that's really allowed" with s
 }
 
 test "any count that's out of range is refused with its true range" (count: Int) with scenarios {
-  (option, most) =
-    each(("--replicas", 255), ("--operations", 200_000_000), ("--failures", 200_000_000))
+  (option, most) = each(
+    ("--replicas", 255),
+    ("--operations", 200_000_000),
+    ("--failures", 200_000_000),
+    ("--profiles", 200_000_000),
+  )
   least = if option == "--replicas" { 1 } else { 0 }
   with_tool(() => {
     if not (least <= count <= most) {
@@ -297,6 +302,23 @@ test "a random run repeats exactly, from its seed or from its printed scenario" 
 
     printed = run_command("random --seed 7 --print-scenario").stdout
     expect run_command("run - --seed 7", input: printed) == played
+  })
+}
+
+test "a random run with profiles repeats from its printed scenario" with scenarios {
+  with_tool(() => {
+    played = run_command("random --seed 7 --profiles 9")
+    expect played.exit_code == 0 and played.stdout.count(" profile ") == 9
+
+    printed = run_command("random --seed 7 --profiles 9 --print-scenario").stdout
+    expect run_command("run - --seed 7", input: printed) == played
+  })
+}
+
+test "a seed with no profiles gives the run that it always has" with scenarios {
+  with_tool(() => {
+    option = each("", " --profiles 0")
+    expect run_command("random --seed 7{option}") == CommandResult { stdout: seed_7_output }
   })
 }
 

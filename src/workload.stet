@@ -13,13 +13,20 @@ pub type Count = Int where 0 <= it <= 200_000_000
 const names: List<Text> = ["amina", "bao", "carlos", "devi", "efua", "farid"]
 const crops: List<Text> = ["maize", "beans", "rice"]
 const towns: List<Text> = ["Kisumu", "Nakuru", "Meru"]
+const fields: List<Text> = ["crop", "town", "phone"]  // Nothing sets a phone.
 const troubles: List<Text> = ["aphids", "frost", "rust", "drought", "weevils", "blight"]
 
 const usual_loss = 1
 
 // Every failure is mended by the end, so every operation should get an answer.
-pub fn generate(cluster: Cluster, operations: Count, failures: Count, seed: Int) -> List<Step> {
-  var rng = random.stream(seed, 1), now = 0
+pub fn generate(
+  cluster: Cluster,
+  operations: Count,
+  failures: Count,
+  seed: Int,
+  profiles: Count = 0,
+) -> List<Step> {
+  var rng = random.stream(seed, 1), now = 0, times = List<Int>()
   var steps: List<Step> = [
     Step { at: 0, action: :network(:jitter(4)) },
     Step { at: 0, action: :network(:loss(usual_loss)) },
@@ -28,6 +35,7 @@ pub fn generate(cluster: Cluster, operations: Count, failures: Count, seed: Int)
 
   for index in 0..operations {
     steps.push(Step { at: Milliseconds(now), action: :ask(request(edit rng, index)) })
+    times.push(now)
     now += rng.between(0, max_gap_ms)
   }
 
@@ -38,7 +46,28 @@ pub fn generate(cluster: Cluster, operations: Count, failures: Count, seed: Int)
     steps.push(Step { at: Milliseconds(start + rng.between(50, 250)), action: repair })
   }
 
+  steps.append(profile_steps(times, profiles, seed))
   steps.sorted_by(step => step.at)
+}
+
+// `times` is when the other operations are sent. Profiles have their own stream of random numbers,
+// so that they leave the rest of the mix as it is.
+fn profile_steps(times: [Int], count: Count, seed: Int) -> List<Step> {
+  var rng = random.stream(seed, 2), steps = List<Step>()
+  for number in 0..count {
+    at = rng.between(0, times.last() else 0)
+    latest_operation = max(times.partition_point(time => time <= at) - 1, 0)
+    who = farmer(edit rng, latest_operation)
+    named: List<Text> = if number % 2 == 0 {
+      []
+    } else {
+      rng.sample(fields, rng.between(1, fields.size))
+    }
+
+    steps.push(Step { at: Milliseconds(at), action: :ask(:profile(who, named)) })
+  }
+
+  steps
 }
 
 fn pick(edit rng: random.Rng, words: [Text]) -> Text { words[rng.below(words.size)] }
