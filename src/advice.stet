@@ -50,8 +50,10 @@ pub spec fn Request.covers(self, key: Key) -> Bool {
   self is :profile(farmer, named)
     and key is :field(owner, name)
     and owner == farmer
-    and (named.is_empty() or named.has(name))
+    and asks_for(named, name)
 }
+
+pub spec fn asks_for(named: [Text], name: Text) -> Bool { named.is_empty() or named.has(name) }
 
 // Two requests share an order just if they're about the same thing of the same farmer's.
 pub proof fn records_are_separate(a: Request, b: Request) {
@@ -159,6 +161,7 @@ pub fn value_of(operations: [Operation]) -> Text? {
 // It's worked out afresh in `contents`. What that held before can't change the answer, but lets it
 // share its notes with earlier answers.
 pub fn answer_after(earlier: [Operation], request: Request, edit contents: Contents) -> Answer {
+  require request is not :profile(_, _)
   claim reflects(result, earlier, request)
 
   // No note is missing from a read, and a read never shows one that nobody sent.

@@ -1,9 +1,14 @@
+import ./helpers { note, set }
+
 fn amina_and_bao() -> Cuts {
-  var cuts = Cuts()
-  for name in ["town", "é", "Zone", "crop"] { cuts.add_record(:field("amina", name), 2) }
-  cuts.add_record(:field("bao", "acres"), 1)
-  cuts.add_record(:notes("amina"), 5)
-  cuts
+  var logs = Map<Key, List<Operation>>()
+  for name in ["town", "é", "Zone", "crop"] {
+    logs[:field("amina", name)] = [set(1, name, "a"), set(2, name, "b")]
+  }
+
+  logs[:field("bao", "acres")] = []
+  logs[:notes("amina")] = [note(3)]
+  Cuts(logs)
 }
 
 test "a profile covers its own farmer's fields, in code point order" {

@@ -13,6 +13,10 @@ fn Replica.order_profile(
   named: [Text],
   edit out: Outbox,
 ) {
+  proved require is_profile(operation, farmer, named)
+  claim (old self).learned_only(:order(operation), self)
+  claim @sent_truly(old out, out)
+
   if @role is not :leading(_) { return }
 
   position = @records.get(:profiles(farmer))?.position(operation.id)
@@ -29,20 +33,16 @@ fn Replica.take_profile(
   named: [Text],
   edit out: Outbox,
 ) -> Size {
-  var cut = Cut(), grown = List<(Key, Size)>()
-  for name in @cuts.covered(farmer, named) {
-    key = Key.field(farmer, name)
-    old_size = @records[key].log.size
-    if not @records[key].arrivals.is_empty() {
-      @order_arrivals(key)
-      grown.push((key, old_size))
-    }
+  proved require is_profile(operation, farmer, named) and @role is :leading(_)
+  proved require not includes(@record(:profiles(farmer)).log, operation.id)
+  claim (old self).learned_only(:order(operation), self) and @view == old @view
+  claim @sent_truly(old out, out)
 
-    cut[name] = @records[key].log.size
-  }
-
+  (cut, grown) = @order_fields(farmer, named)
   position = @log_profile(operation, farmer, cut)
-  for (key, old_size) in grown {
+  for key, old_size in grown {
+    invariant @sent_truly(old out, out)
+
     added = copy @records[key].log[old_size..]
     out.decisions.push(:ordered(key, operation.id, added.map(each => each.id)))
     @broadcast(:append(key, old_size, added), edit out)
@@ -52,13 +52,70 @@ fn Replica.take_profile(
   position
 }
 
+// Returns where the covered fields' logs now end, and the old size of each that grew, in name
+// order.
+fn Replica.order_fields(edit self, farmer: Text, named: [Text]) -> (Cut, Map<Key, Size>) {
+  proved require @role is :leading(_)
+  claim (old self).only_orders_fields_in(self, farmer, named)
+  claim every name: Text {
+    if asks_for(named, name) { @ends_at(farmer, name, result.0.get(name) else 0) }
+  }
+
+  var cut = Cut(), grown = Map<Key, Size>()
+  names = @cuts.covered(farmer, named)
+  for done, name in names {
+    invariant (old self).only_orders_fields_in(self, farmer, named)
+    invariant (old self).moves_on_to(self)
+    invariant every earlier in names[..done] { cut.has(earlier) }
+    invariant every earlier, size in cut { @ends_at(farmer, earlier, size) }
+
+    key = Key.field(farmer, name)
+    if not @records[key].arrivals.is_empty() {
+      grown[key] = @records[key].log.size
+      @order_arrivals(key)
+    }
+
+    cut[name] = @records[key].log.size
+  }
+
+  (cut, grown)
+}
+
 fn Replica.order_arrivals(edit self, key: Key) {
+  claim (old self).only_orders_in(self) and identical(@cuts, old @cuts)
+  claim @record(key).arrivals.is_empty() and @record(key).holds_only((old self).record(key))
+  claim every other: Key {
+    other == key or identical(@record(other), (old self).record(other))
+  }
+
   :leading(progress) = edit @role else panic("only a leader orders")
   progress.grew(key, @records[key].log.size)
   @records[key].order_arrivals()
 }
 
+// Returns the profile's position among the farmer's.
 fn Replica.log_profile(edit self, operation: Operation, farmer: Text, take cut: Cut) -> Size {
+  spec own = Key.profiles(farmer)
+
+  proved require not includes(@record(own).log, operation.id)
+  claim (old self).only_orders_in(self)
+  claim result == (old self).record(own).log.size
+  claim @record(own).log == (old self).record(own).log + [operation]
+  claim every other: Key {
+    other == own or identical(@record(other), (old self).record(other))
+  }
+
+  claim every slot: Slot {
+    every name: Text {
+      @cut(slot, name)
+        == if slot == Slot { farmer, position: result } {
+          (old cut).get(name) else 0
+        } else {
+          (old self).cut(slot, name)
+        }
+    }
+  }
+
   :leading(progress) = edit @role else panic("only a leader orders")
   key = Key.profiles(farmer)
   position = @records.get_or_insert(key, Record()).order(operation)
@@ -67,30 +124,87 @@ fn Replica.log_profile(edit self, operation: Operation, farmer: Text, take cut: 
   position
 }
 
+fn Replica.answer_profiles(edit self, slots: [Slot], edit out: Outbox) {
+  claim identical(self, Replica { ..old self, waits: @waits })
+  claim @sent_truly(old out, out)
+
+  for slot in slots {
+    invariant identical(self, Replica { ..old self, waits: @waits })
+    invariant @sent_truly(old out, out)
+
+    @answer_profile(slot, edit out)
+  }
+}
+
 // Answers if a majority has stored the profile and all that it shows, and otherwise waits for that.
 fn Replica.answer_profile(edit self, slot: Slot, edit out: Outbox) {
-  :leading(progress) = @role else return
-  key = Key.profiles(slot.farmer)
-  operation = @records[key].log[slot.position]
+  claim identical(self, Replica { ..old self, waits: @waits })
+  claim @sent_truly(old out, out)
+
+  operation = @records[:profiles(slot.farmer)].log[slot.position]
   :profile(_, named) = operation.request else panic("only profiles are logged there")
   names = @cuts.covered(slot.farmer, named)
-
-  var needs =
-    names.map(name => Need { key: :field(slot.farmer, name), size: @cuts.size(slot, name) })
-  needs.push(Need { key, size: slot.position + 1 })
-  unmet =
-    needs.filter(need => progress.committed(need.key, @records[need.key].log.size) < need.size)
+  unmet = @unmet_needs(slot, names)
   if unmet.is_empty() {
     answer = Answer.profile(@fields_at(slot, names))
+    prove @can_answer(:profiles(slot.farmer), slot.position, operation.id, answer)
     out.packets.push(:to_sender(operation.id, :answered(@view, answer)))
   } else {
     @waits.add(slot, unmet)
   }
 }
 
+// What a majority has yet to store, of the profile itself and of these fields up to its cut.
+fn Replica.unmet_needs(self, slot: Slot, names: [Text]) -> List<Need> {
+  claim if result.is_empty() {
+    @has_committed(:profiles(slot.farmer), slot.position + 1)
+      and every name in names { @has_committed(:field(slot.farmer, name), @cut(slot, name)) }
+  }
+
+  var unmet = List<Need>()
+  for done, name in names {
+    invariant if unmet.is_empty() {
+      every earlier in names[..done] {
+        @has_committed(:field(slot.farmer, earlier), @cut(slot, earlier))
+      }
+    }
+
+    field = Need { key: :field(slot.farmer, name), size: @cuts.size(slot, name) }
+    if not @is_met(field) { unmet.push(field) }
+  }
+
+  own = Need { key: :profiles(slot.farmer), size: slot.position + 1 }
+  if not @is_met(own) { unmet.push(own) }
+  unmet
+}
+
+fn Replica.is_met(self, need: Need) -> Bool {
+  claim result == @has_committed(need.key, need.size)
+
+  :leading(progress) = @role else panic("only a leader answers")
+  need.size <= progress.committed(need.key, @records[need.key].log.size)
+}
+
 fn Replica.fields_at(self, slot: Slot, names: [Text]) -> Fields {
+  claim every name in names {
+    @cut(slot, name) <= @record(:field(slot.farmer, name)).log.size
+  }
+
+  claim every name: Text {
+    result.get(name) == if names.has(name) { value_after(@shown(slot, name)) } else { none }
+  }
+
   var fields = Fields()
-  for name in names {
+  for done, name in names {
+    invariant every earlier in names[..done] {
+      @cut(slot, earlier) <= @record(:field(slot.farmer, earlier)).log.size
+    }
+
+    invariant every other: Text {
+      fields.get(other)
+        == if names[..done].has(other) { value_after(@shown(slot, other)) } else { none }
+    }
+
     log = @records[:field(slot.farmer, name)].log
     if value_of(log[..@cuts.size(slot, name)]) is some(value) { fields[name] = value }
   }

@@ -64,6 +64,55 @@ pub spec fn Replica.can_answer(self, key: Key, position: Int, id: Id, answer: An
     and log[position].id == id
     and reflects(answer, log[..position], log[position].request)
     and @has_committed(key, position + 1)
+    and if key is :profiles(farmer) and answer is :profile(fields) {
+      @can_show(Slot { farmer, position }, fields)
+    } else {
+      true
+    }
+}
+
+// Whether there's a profile in this slot, and it covers the farmer's field of this name.
+pub spec fn Replica.covers(self, slot: Slot, name: Text) -> Bool {
+  @record(:profiles(slot.farmer)).log.get(slot.position)?.request is some(:profile(_, named))
+    and asks_for(named, name)
+}
+
+// How many entries of the field's log this leader would show in the profile.
+pub spec fn Replica.cut(self, slot: Slot, name: Text) -> Int { @cuts.size(slot, name) }
+
+pub spec fn Replica.shown(self, slot: Slot, name: Text) -> [Operation] {
+  log = @record(:field(slot.farmer, name)).log
+  log[..min(@cut(slot, name), log.size)]
+}
+
+// These are the covered fields as they stood at the profile's cut, and no others. A majority has
+// stored each up to there.
+pub spec fn Replica.can_show(self, slot: Slot, fields: Fields) -> Bool {
+  every name: Text {
+    if @covers(slot, name) {
+      @can_show_field(slot, name, fields.get(name))
+    } else {
+      not fields.has(name)
+    }
+  }
+}
+
+pub spec fn Replica.can_show_field(self, slot: Slot, name: Text, value: Text?) -> Bool {
+  shown = @shown(slot, name)
+  value == value_after(shown)
+    and (shown.is_empty() or @has_committed(:field(slot.farmer, name), shown.size))
+}
+
+// The field's log has this many entries, and no update is waiting behind them.
+pub spec fn Replica.ends_at(self, farmer: Text, name: Text, size: Int) -> Bool {
+  record = @record(:field(farmer, name))
+  record.log.size == size and record.arrivals.is_empty()
+}
+
+spec fn Replica.has_opening_cuts(self) -> Bool {
+  every slot: Slot {
+    every name: Text { @ends_at(slot.farmer, name, @cut(slot, name)) }
+  }
 }
 
 pub spec fn Replica.has_filed(self, key: Key, id: Id, place: Place) -> Bool {
@@ -138,12 +187,36 @@ spec fn Replica.only_called_out(self, was: Outbox, now: Outbox) -> Bool {
 spec fn Replica.only_commits_in(self, later: Replica) -> Bool {
   if @role is not :leading(_) { return identical(later, self) }
 
-  identical(later, Replica { ..self, role: later.role, scratch: later.scratch })
+  identical(later, Replica { ..self, role: later.role, scratch: later.scratch, waits: later.waits })
     and every key: Key {
       every size in 0..=@record(key).log.size {
         if @has_committed(key, size) { later.has_committed(key, size) }
       }
     }
+}
+
+// It leads the same view, and believes that no follower has more than it did before.
+spec fn Replica.only_orders_in(self, later: Replica) -> Bool {
+  later.role is :leading(_) and later.view == @view and every key: Key {
+    every replica in 0..@cluster.size {
+      replica == @id or later.confirmed(replica, key) <= @confirmed(replica, key)
+    }
+  }
+}
+
+// It has only ordered updates that it had filed for these fields.
+spec fn Replica.only_orders_fields_in(self, later: Replica, farmer: Text, named: [Text]) -> Bool {
+  @only_orders_in(later) and identical(later.cuts, @cuts) and every key: Key {
+    if key is :field(owner, name) and owner == farmer and asks_for(named, name) {
+      later.record(key).holds_only(@record(key))
+    } else {
+      identical(later.record(key), @record(key))
+    }
+  }
+}
+
+spec fn is_profile(operation: Operation, farmer: Text, named: [Text]) -> Bool {
+  operation.request is :profile(whose, fields) and whose == farmer and fields == named
 }
 
 // The reports that it has gathered for its view, or that it started the view from.
@@ -187,12 +260,32 @@ pub spec fn Replica.has_recovered(self) -> Bool {
 // from another replica only counts in the view that it was sent in.
 pub spec fn Replica.learned_only(self, input: ToReplica?, later: Replica) -> Bool {
   if not @gathered_only(input, later) { return false }
+  if not @cut_only(later) { return false }
   if later.active_view != @active_view { return later.was_started_by(input) }
 
   every key: Key {
     @stored_only(input, later, key)
       and @logged_only(input, later, key)
       and @counted_only(input, later, key)
+  }
+}
+
+// A leader cuts all of a profile's fields in the step that it first has the profile in its log,
+// whether it was asked or recovered it, and never moves that cut within the view.
+pub spec fn Replica.cut_only(self, later: Replica) -> Bool {
+  if not later.is_active() or not later.leads(later.view) { return true }
+
+  every slot: Slot {
+    every name: Text {
+      if later.covers(slot, name) {
+        if later.active_view == @active_view
+            and slot.position < @record(:profiles(slot.farmer)).log.size {
+          later.cut(slot, name) == @cut(slot, name)
+        } else {
+          later.ends_at(slot.farmer, name, later.cut(slot, name))
+        }
+      }
+    }
   }
 }
 
@@ -254,14 +347,15 @@ pub spec fn Replica.stored_only(self, input: ToReplica?, later: Replica, key: Ke
   }
 }
 
-// A leader's log only grows when it's asked to order something on that record. A follower's only
-// grows by its leader's entries, at the leader's positions.
+// A leader's log only grows when it's asked to order something on that record, or for a profile
+// that covers it. A follower's only grows by its leader's entries, at the leader's positions.
 pub spec fn Replica.logged_only(self, input: ToReplica?, later: Replica, key: Key) -> Bool {
   was = @record(key).log
   now = later.record(key).log
   if now == was { return true }
   if @leads(@active_view) {
-    return input is some(:order(operation)) and operation.request.key() == key
+    return input is some(:order(operation))
+      and (operation.request.key() == key or operation.request.covers(key))
   }
 
   said_in(@active_view, input) is some(:append(to, position, entries))

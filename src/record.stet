@@ -43,6 +43,12 @@ pub spec fn Record.holds(self, operation: Operation) -> Bool {
     or (@arrivals.get(operation.id) is some(arrival) and arrival.update == operation)
 }
 
+pub spec fn Record.holds_only(self, earlier: Record) -> Bool {
+  every held: Operation {
+    if @holds(held) { earlier.holds(held) }
+  }
+}
+
 spec fn are_in_place_order(arrivals: Arrivals) -> Bool {
   entries = arrivals.entry_list()
   every i in 0..entries.size {
@@ -182,9 +188,7 @@ pub fn Record.order(edit self, operation: Operation) -> Size {
 pub fn Record.order_arrivals(edit self) {
   claim @arrivals.is_empty() and @log.size == (old self).next_place()
   claim (old self).keeps_turns_in(self)
-  claim every held: Operation {
-    if @holds(held) { (old self).holds(held) }
-  }
+  claim @holds_only(old self)
 
   var batch = List<Operation>()
   for _, arrival in @arrivals { batch.push(arrival.update) }

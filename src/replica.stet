@@ -3,7 +3,8 @@
 part profiles, view_change, promises
 
 import ./advice {
-  Answer, Contents, Fields, Id, Key, Operation, Update, answer_after, reflects, value_of,
+  Answer, Contents, Fields, Id, Key, Operation, Update, answer_after, asks_for, value_after,
+  reflects, value_of,
 }
 import ./cuts { Cut, Cuts, Slot }
 import ./progress { Progress }
@@ -52,6 +53,16 @@ pub type Replica {
   claim (@role is :following | :leading(_)) == (@active_view == @view)
   claim (@role is :leading(_) | :gathering(_)) == (@cluster.leader_of(@view) == @id)
   claim if @role is :leading(progress) { progress.cluster == @cluster and progress.leader == @id }
+  // No update is filed among the profiles.
+  claim every farmer: Text { @record(:profiles(farmer)).arrivals.is_empty() }
+  // A leader can find all of a farmer's fields.
+  claim if @role is :leading(_) {
+    every farmer: Text {
+      every name: Text {
+        @cuts.knows(farmer, name) == @records.has(:field(farmer, name))
+      }
+    }
+  }
   claim every method { (old self).moves_on_to(self) }
 
 pub fn Replica.new(cluster: Cluster, id: ReplicaId) -> Replica {
@@ -152,6 +163,7 @@ fn Replica.file(edit self, update: Update, edit out: Outbox) {
 // The slow path. A read goes in the log too: that a majority then stores it shows that this replica
 // was still the leader after the read began.
 fn Replica.order(edit self, operation: Operation, edit out: Outbox) {
+  proved require operation.request is not :profile(_, _)
   claim (old self).learned_only(:order(operation), self)
   claim @sent_truly(old out, out)
 
@@ -227,7 +239,7 @@ fn Replica.confirm(edit self, follower: ReplicaId, key: Key, stored: Size, edit 
 
   ready = @waits.release(key, was_committed, progress.committed(key, log_size))
   @answer_committed(key, was_committed, edit out)
-  for slot in ready { @answer_profile(slot, edit out) }
+  @answer_profiles(ready, edit out)
 }
 
 // Sends the answers that are owed for the committed part of `key`'s log, from position `first` on.

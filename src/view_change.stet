@@ -89,7 +89,7 @@ fn Replica.take_over(edit self, reports: Map<ReplicaId, Report>, edit out: Outbo
   proved require reports.size >= @cluster.majority()
   claim @role is :leading(_) and @view == old @view
   claim identical(@reports(), reports)
-  claim @has_recovered()
+  claim @has_recovered() and @has_opening_cuts()
   claim @sent_truly(old out, out)
 
   reporters = reports.keys().sorted()
@@ -213,15 +213,13 @@ fn Replica.start_view(edit self, logs: Map<Key, List<Operation>>, take role: Rol
     @record(key).log == log_in(logs, key) and @record(key).arrivals.is_empty()
   }
 
+  claim if role is :leading(_) { @has_opening_cuts() }
+
   @records = Map.of_pairs(logs.map((key, log) => (key, Record(log))))
   @active_view = @view
-  @role = role
-
-  @cuts = Cuts()
+  @cuts = if role is :leading(_) { Cuts(logs) } else { Cuts() }
   @waits = Waits()
-  if @role is :leading(_) {
-    for key, log in logs { @cuts.add_record(key, log.size) }
-  }
+  @role = role
 }
 
 fn Replica.logs(self) -> Map<Key, List<Operation>> {
