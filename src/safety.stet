@@ -3,9 +3,10 @@
 // A Run is anything that replicas can do between them, if each step is one that `can_become`
 // allows. That's proved of `receive`, `beat` and `restart`. The network may lose, repeat, delay or
 // misdeliver any packet, but it can't make one up. A crashed replica just takes no steps.
-part proofs/runs, proofs/logs, proofs/answers, proofs/receipts
+part proofs/runs, proofs/logs, proofs/answers, proofs/receipts, proofs/profiles
 
-import ./advice { Answer, Id, Key, Operation, Request, reflects }
+import ./advice { Answer, Id, Key, Operation, Request, asks_for, reflects, value_after }
+import ./cuts { Slot }
 import ./protocol { Packet, Report, ToReplica }
 import ./quorum { Cluster, Filing, Grounds, Place, ReplicaId, View, is_backed }
 import ./record { Record, has_no_repeats, includes, precedes }
@@ -242,4 +243,150 @@ pub proof fn answers_are_fresh(run: Run, done: Acknowledgment, reply: Reply) {
 
   answer_was_committed(run, reply)
   committed_follows(run, done, ahead, reply)
+}
+
+// When the replica first had the profile in its log, in the view that it's in at `time`.
+pub spec fn Run.first_logged(self, id: Int, profile: Operation, time: Int) -> Int {
+  require @has(id, time)
+  decreases time
+  claim 0 <= result <= time
+
+  if time == 0 { return 0 }
+
+  was = @state(id, time - 1)
+  if was.active_view == @state(id, time).active_view
+      and includes(was.record(profile.request.key()).log, profile.id) {
+    @first_logged(id, profile, time - 1)
+  } else {
+    time
+  }
+}
+
+pub spec fn Run.gave_profile(self, reply: Reply) -> Bool {
+  @gave(reply) and reply.operation.request is :profile(_, _)
+}
+
+// The one moment that a profile shows, which is when its leader logged it or recovered it.
+pub spec fn Run.moment_of(self, reply: Reply) -> Int {
+  require @has(reply.by, reply.at)
+  claim 0 <= result <= reply.at
+
+  @first_logged(reply.by, reply.operation, reply.at)
+}
+
+// The record's log at that moment.
+pub spec fn Run.seen_by(self, reply: Reply, key: Key) -> [Operation] {
+  require @has(reply.by, reply.at)
+
+  @state(reply.by, @moment_of(reply)).record(key).log
+}
+
+// A profile shows every covered field that was set, and no other, as they all stood at one moment
+// between its sending and its answer. It reflects nothing that was sent after that moment.
+pub proof fn profiles_show_one_moment(run: Run, reply: Reply, name: Text) {
+  require run.is_possible() and run.gave_profile(reply)
+
+  spec key = reply.field(name)
+  claim run.was_sent(reply.operation, run.moment_of(reply)) and run.moment_of(reply) <= reply.at
+  claim reply.answer is :profile(fields)
+    and fields.get(name)
+      == if reply.operation.request.covers(key) {
+        value_after(run.seen_by(reply, key))
+      } else {
+        none
+      }
+
+  claim every operation in run.seen_by(reply, key) { run.was_sent(operation, run.moment_of(reply)) }
+
+  answer_was_logged(run, reply)
+  profile_was_cut(run, reply, name)
+  prove every operation in run.seen_by(reply, key) {
+    run.was_sent(operation, run.moment_of(reply))
+  } by {
+    was_sent_before(run, reply.by, run.moment_of(reply), key, operation)
+  }
+}
+
+// A profile reflects every operation on a covered field that was acknowledged before it began. If
+// it reflects an operation on any field, it also reflects those that were acknowledged before that
+// was sent.
+pub proof fn profiles_miss_nothing(
+  run: Run,
+  reply: Reply,
+  done: Acknowledgment,
+  key: Key,
+  later: Id,
+) {
+  require run.is_possible() and run.gave_profile(reply) and run.acknowledged(done)
+  require reply.operation.request.covers(done.operation.request.key())
+
+  spec is_reflected = includes(run.seen_by(reply, done.operation.request.key()), done.operation.id)
+  claim if done.at < run.moment_of(reply) { is_reflected }
+  claim if run.is_sent_after(reply.operation.id, done) { is_reflected }
+  claim if includes(run.seen_by(reply, key), later) and run.is_sent_after(later, done) {
+    is_reflected
+  }
+
+  answer_was_logged(run, reply)
+  known_was_sent(run, reply.by, run.moment_of(reply), key, later)
+  if done.at < run.moment_of(reply) { moment_has_acknowledged(run, reply, done) }
+}
+
+// The reply, as if it were to a read of one of its farmer's fields.
+pub spec fn Reply.as_read_of(self, name: Text) -> Reply {
+  Reply {
+    ..self,
+    operation: Operation { id: @operation.id, request: :read_field(@farmer(), name) },
+  }
+}
+
+pub spec fn Reply.farmer(self) -> Text {
+  match @key() {
+    :notes(farmer) => farmer
+    :field(farmer, _) => farmer
+    :profiles(farmer) => farmer
+  }
+}
+
+pub spec fn Reply.field(self, name: Text) -> Key { :field(@farmer(), name) }
+
+// A profile waits until a majority has stored each field as it's shown, and every later view's log
+// begins with the same. `answers_stay_true` adds that a majority has stored the profile itself, in
+// its leader's view, which none could do before the profile was sent.
+pub proof fn profiles_stay_true(run: Run, reply: Reply, name: Text, id: Int, time: Int) {
+  require run.is_possible() and run.gave_profile(reply) and run.has(id, time)
+  require reply.operation.request.covers(reply.field(name))
+
+  spec seen = run.seen_by(reply, reply.field(name))
+  spec state = run.state(id, time)
+  claim seen.is_empty() or run.majority_stored(reply.as_read_of(name), seen)
+  claim if state.active_view > reply.view { seen.is_prefix_of(state.record(reply.field(name)).log) }
+
+  seen_was_stored(run, reply, name)
+  if not seen.is_empty() and state.active_view > reply.view {
+    committed_is_kept(run, reply.as_read_of(name), seen, id, time)
+  }
+}
+
+// No question that's sent after a profile's answer sees an earlier state of a field that it showed.
+// Nor does a profile with a later moment, even if the two overlap.
+pub proof fn nothing_goes_back(run: Run, reply: Reply, name: Text, next: Reply) {
+  spec key = reply.field(name)
+
+  require run.is_possible() and run.gave_profile(reply) and run.gave(next)
+  require reply.operation.request.covers(key)
+
+  spec seen = run.seen_by(reply, key)
+  spec is_later = not run.was_sent(next.operation, reply.at)
+  claim if is_later and next.key() == key {
+    seen.is_prefix_of(run.ahead_of(next.operation, next.view))
+  }
+
+  claim if run.gave_profile(next) and (is_later or run.moment_of(reply) < run.moment_of(next)) {
+    seen.is_prefix_of(run.seen_by(next, key))
+  }
+
+  answer_was_logged(run, next)
+  if run.moment_of(reply) < run.moment_of(next) { later_moment_extends(run, reply, name, next) }
+  if is_later and next.key() == key { later_read_extends(run, reply, name, next) }
 }
