@@ -1,8 +1,10 @@
 // Holds a leader's order against what the senders saw, so that a run can say if a rule was broken.
-part moments
+part moments, proofs/moments
 
-import ./advice { Contents, Fields, Id, Key, Operation, notes_after, reflects, value_after }
-import ./history { Call, Finish, Instant }
+import ./advice {
+  Contents, Fields, Id, Key, Operation, asks_for, notes_after, reflects, value_after,
+}
+import ./history { Call, Instant }
 import ./quorum { View }
 
 pub type Violation =

@@ -1,5 +1,6 @@
 import ./advice { Answer, Operation }
 import ./helpers { note, notes_answer, notes_key, profile, profile_answer, question, set }
+import ./history { Finish }
 import ./sender { Outcome, Route }
 
 fn call(operation: Operation, sent: Instant, at: Instant, answer: Answer = :receipt) -> Call {
