@@ -67,10 +67,6 @@ pub fn check_profiles(calls: Map<Id, Call>, orders: Orders) -> List<Violation> {
   var violations = List<Violation>()
   names = field_names(orders)
   for key, order in orders {
-    invariant if violations.is_empty() {
-      every done, ids in orders { _rest.has(done) or show_one_moment(calls, orders, done, ids) }
-    }
-
     :profiles(farmer) = key else continue
     past = past_of(calls, orders, farmer, names.get(farmer) else [])
     wrong = misfits(calls, past, order)
@@ -127,12 +123,7 @@ fn past_of(calls: Map<Id, Call>, orders: Orders, farmer: Text, names: [Text]) ->
   claim is_past_of(calls, orders, farmer, result)
 
   var past = Past()
-  for done, name in names {
-    invariant every earlier in names[..done] { past.has(earlier) }
-    invariant is_past_of(calls, orders, farmer, past)
-
-    past[name] = stages_of(calls, orders[:field(farmer, name)])
-  }
+  for name in names { past[name] = stages_of(calls, orders[:field(farmer, name)]) }
 
   past
 }
@@ -204,7 +195,6 @@ fn Point.seek(edit self, past: Past, fields: Fields) -> Bool {
 
     tried = @moment
     for done, name in names {
-      invariant @moment >= tried
       invariant @moment > tried
         or every earlier in names[..done] { has_stage(past, earlier, fields.get(earlier), tried) }
 

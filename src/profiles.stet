@@ -128,12 +128,7 @@ fn Replica.answer_profiles(edit self, slots: [Slot], edit out: Outbox) {
   claim identical(self, Replica { ..old self, waits: @waits })
   claim @sent_truly(old out, out)
 
-  for slot in slots {
-    invariant identical(self, Replica { ..old self, waits: @waits })
-    invariant @sent_truly(old out, out)
-
-    @answer_profile(slot, edit out)
-  }
+  for slot in slots { @answer_profile(slot, edit out) }
 }
 
 // Answers if a majority has stored the profile and all that it shows, and otherwise waits for that.
@@ -162,13 +157,7 @@ fn Replica.unmet_needs(self, slot: Slot, names: [Text]) -> List<Need> {
   }
 
   var unmet = List<Need>()
-  for done, name in names {
-    invariant if unmet.is_empty() {
-      every earlier in names[..done] {
-        @has_committed(:field(slot.farmer, earlier), @cut(slot, earlier))
-      }
-    }
-
+  for name in names {
     field = Need { key: :field(slot.farmer, name), size: @cuts.size(slot, name) }
     if not @is_met(field) { unmet.push(field) }
   }

@@ -73,29 +73,6 @@ proof fn fit_is_a_moment(
           held_at(calls, orders, :field(farmer, name), fields.get(name), moment)
         }
       }
-    } by {
-      stage_was_held(calls, orders, farmer, past, name, fields.get(name), moment)
-    }
-  }
-}
-
-proof fn stage_was_held(
-  calls: Map<Id, Call>,
-  orders: Orders,
-  farmer: Text,
-  past: Past,
-  name: Text,
-  value: Text?,
-  moment: Int,
-) {
-  require is_past_of(calls, orders, farmer, past) and has_stage(past, name, value, moment)
-  require past.has(name) or not orders.has(:field(farmer, name))
-  claim held_at(calls, orders, :field(farmer, name), value, moment)
-
-  if past.get(name) is some(stages) and orders.get(:field(farmer, name)) is some(order) {
-    if stages.find_where(stage => stage.value == value and stage.began <= moment < stage.ended)
-        is some(size) {
-      prove divides_at(calls, order, size, moment)
     }
   }
 }

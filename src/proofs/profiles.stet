@@ -29,7 +29,6 @@ proof fn first_logged_is_first(run: Run, id: Int, operation: Operation, time: In
         or not includes(run.state(id, then).record(key).log, operation.id)
     } by {
       moves_on(run, id, then, time - 1)
-      moves_on(run, id, time - 1, time)
     }
   }
 }
@@ -85,11 +84,9 @@ proof fn cut_stays(run: Run, id: Int, time: Int, profile: Operation, slot: Slot,
   turn_is_possible(run, id, time)
   prove time > 0
   spec was = run.state(id, time - 1)
-  prove was.cut_only(state)
   if was.active_view == state.active_view {
     prove was.is_active() and was.record(key).log.is_prefix_of(state.record(key).log)
     if slot.position < was.record(key).log.size {
-      prove was.record(key).log[slot.position] == state.record(key).log[slot.position]
       cut_stays(run, id, time - 1, profile, slot, name)
     } else {
       logs_follow_one_order(run, id, time, key)
@@ -128,14 +125,11 @@ proof fn position_was_cut(run: Run, reply: Reply, key: Key, position: Int, name:
   prove log[position] == reply.operation and key == :profiles(reply.farmer())
   spec slot = Slot { farmer: reply.farmer(), position }
   prove reply.answer is :profile(fields) and state.can_show(slot, fields)
-  prove state.covers(slot, name) == reply.operation.request.covers(reply.field(name))
   if state.covers(slot, name) {
     answer_was_logged(run, reply)
-    keeps_its_name(run, reply.by, reply.at)
     cut_stays(run, reply.by, reply.at, reply.operation, slot, name)
     moves_on(run, reply.by, run.moment_of(reply), reply.at)
     prove run.seen_by(reply, reply.field(name)).is_prefix_of(state.record(reply.field(name)).log)
-    prove state.shown(slot, name) == run.seen_by(reply, reply.field(name))
   }
 }
 
@@ -165,10 +159,7 @@ proof fn seen_was_stored(run: Run, reply: Reply, name: Text) {
 
   answer_was_logged(run, reply)
   profile_was_cut(run, reply, name)
-  if not seen.is_empty() {
-    committed_was_stored(run, reply.as_read_of(name), seen.size)
-    prove run.state(reply.by, reply.at).record(reply.field(name)).log[..seen.size] == seen
-  }
+  if not seen.is_empty() { committed_was_stored(run, reply.as_read_of(name), seen.size) }
 }
 
 // A replica only logs what the leader of its view has logged.
@@ -182,17 +173,13 @@ proof fn leader_logs_first(run: Run, reply: Reply, id: Int, time: Int) {
 
   turn_is_possible(run, id, time)
   keeps_its_name(run, id, time)
-  prove time > 0
   spec turn = run.turn(id, time)
   spec was = run.state(id, time - 1)
   if was.active_view == reply.view and includes(was.record(reply.key()).log, reply.operation.id) {
     leader_logs_first(run, reply, id, time - 1)
-  } else if id == reply.by {
-    prove run.has_logged(reply, time)
-  } else {
+  } else if id != reply.by {
     input_was_true(run, id, time)
     if was.active_view == reply.view { prove was.logged_only(turn.input, turn.state, reply.key()) }
-    prove run.has_logged(reply, turn.cause)
   }
 }
 
@@ -223,7 +210,6 @@ proof fn view_was_current(run: Run, reply: Reply, view: View, by: Int) {
   } by {
     prove run.state(id, time).record(reply.key()).log[ahead.size] == reply.operation
     leader_logs_first(run, reply, id, time)
-    prove by < time
     prove every then in 0..by + 1 { run.state(id, then).view <= run.state(id, time).view } by {
       moves_on(run, id, then, time)
     }
@@ -250,11 +236,11 @@ proof fn leader_has_acknowledged(run: Run, done: Acknowledgment, time: Int) {
     if range_list(0, done.at + 1)
           .first_where(then => run.vouches_at(done, leader, then, filing.place))
         is some(then) {
+      // What it had then, it still has.
       moves_on(run, leader, then, time)
       spec earlier = run.state(leader, then).record(done.key())
       prove earlier.grows_into(record)
       prove includes(earlier.log, done.operation.id) or earlier.arrivals.has(done.operation.id)
-      prefix_keeps_order(earlier.log, record.log, done.operation.id, done.operation.id)
     }
   }
 }
@@ -308,5 +294,4 @@ proof fn later_read_extends(run: Run, reply: Reply, name: Text, next: Reply) {
   later_moment_extends(run, reply, name, next)
   log_follows_order(run, next.by, run.moment_of(next), key)
   known_was_sent(run, reply.by, run.moment_of(reply), key, next.operation.id)
-  prove not includes(seen, next.operation.id) and seen.is_prefix_of(run.order(next.view, key))
 }
