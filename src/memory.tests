@@ -6,6 +6,7 @@ import ./quorum { Cluster }
 import ./report
 import ./scenario
 import ./simulator
+import ./workload
 
 fn bytes_to_play(script: Str) -> Int {
   cluster = Cluster { size: 3 }
@@ -77,4 +78,14 @@ fn busy_record(size: Int, seed: Int) -> Text {
 test "however notes, reads and faults are mixed, twice as many take twice the memory" (seed: Int) {
   set_time_limit(120s)
   expect_steady_growth(100, size => busy_record(size, seed))
+}
+
+fn bytes_for_mix(profiles: workload.Count) -> Int {
+  steps = workload.generate(Cluster { size: 3 }, 3000, 10, 1, profiles)
+  bytes_to_play(steps.map(scenario.step_text).join("\n"))
+}
+
+test "a profile for every ten random operations adds no more than half to the memory" {
+  set_time_limit(120s)
+  expect 2 * bytes_for_mix(300) <= 3 * bytes_for_mix(0)
 }

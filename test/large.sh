@@ -17,6 +17,27 @@ expect_all_answered
 "$PROGRAM" random --replicas 255 --operations 300 --failures 5 > out
 expect_all_answered
 
+"$PROGRAM" random --operations 20000 --failures 100 --profiles 5000 > out
+expect_all_answered
+
+"$PROGRAM" random --replicas 255 --operations 100 --failures 2 --profiles 50 > out
+expect_all_answered
+
+# One profile covers 20,000 fields, and the leader crashes before it can answer a second.
+seq 20000 | awk '{ print 0, "set amina field" $1, $1 }' > in
+printf '100 profile amina\n200 profile amina\n208 crash leader\n' >> in
+"$PROGRAM" run in > out
+expect_text '#20001 SLOW in 20 ms -> field1 "1", field10 "10", '
+expect_text 'field9999 "9999" (its answer'
+expect_all_answered
+
+# 10,000 profiles, among the records of 50,000 farmers.
+seq 50000 | awk '{ print 0, "set farmer" $1, "crop", $1 }' > in
+seq 10000 | awk '{ print 100 + $1, "profile farmer" $1 }' >> in
+"$PROGRAM" run in > out
+expect_text '#60000 SLOW in 20 ms -> crop "10000" ('
+expect_all_answered
+
 # 100,000 notes on one record are still unordered when the leader crashes.
 seq 100000 | awk '{ print $1, "note amina", $1 }' > in
 printf '100020 crash leader\n100020 read amina notes\n' >> in
