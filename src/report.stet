@@ -35,7 +35,8 @@ fn finish_text(cluster: Cluster, history: History, call: Call) -> Text {
   outcome = call.finish?.outcome else panic("only a call with an answer is logged as finished")
   path = if outcome.route is :quick(_) { "QUICK" } else { "SLOW" }
   named: [Text] = if call.operation.request is :profile(_, fields) { fields } else { [] }
-  "  #{call.operation.id} {path} in {took_ms(history, call)} ms -> {answer_text(outcome.answer, named)} "
+  answer = answer_text(outcome.answer, named)
+  "  #{call.operation.id} {path} in {took_ms(history, call)} ms -> {answer} "
     + "({reason_text(cluster, outcome.route)})"
 }
 
