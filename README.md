@@ -2,19 +2,23 @@
 
 A replicated store for a farmers' advice line, and a simulator that shows it at work.
 
-- **Quick path.** A note or a profile update only needs a receipt. It goes straight to the replicas,
+- **Quick path.** A note or a `set` only needs a receipt. It goes straight to the replicas,
   and each files it in its own arrival list. The sender has its receipt after one round trip, once a
   large quorum (4 of 5, with the leader) has filed it at the same place, or every replica has filed
   it anywhere. Nothing is ordered.
 - **Slow path.** A read or a conditional change goes to the leader, which orders that record's
   arrivals, puts the question behind them, and answers when a majority has stored it all. An update
   that has no quick receipt after 30 ms goes this way too.
+- **Profiles.** A profile is slow too. In one step, the leader orders the arrivals of the fields that
+  it covers, notes where their logs end, and logs it among that farmer's profiles. It answers with
+  the fields as they then stood, when a majority has stored each of them and that entry.
 - **Recovery.** A new leader collects a majority's logs and lists. It keeps the longest log of the
   latest view, and sorts the unordered updates by a middle one of their places in the lists.
 
 A *record* is one farmer's notes, or one field of a profile, and each has its own order. An update's
 *place* is how many operations on its record, questions included, a replica knew of when it arrived.
-NOTES.md says why the design needs both.
+NOTES.md says why the design needs both. A farmer's profiles are a record of their own, so they
+take no place in a field.
 
 ## Running it
 
@@ -22,9 +26,11 @@ NOTES.md says why the design needs both.
     tmp/main run scenarios/recovery.txt
     tmp/main random --seed 7
     tmp/main random --replicas 7 --operations 5000 --failures 30 --summary
+    tmp/main random --seed 7 --profiles 10
     tmp/main random --seed 7 --print-scenario | tmp/main run - --seed 7
 
-The first run prints this. scenarios/ has two more.
+The first run prints this. scenarios/ has three more. In moved.txt, two reads give a pair of values
+that was never true, and the profiles beside them don't.
 
     5 replicas, led by r0. A quick receipt takes 4, and an ordering takes 3.
 
@@ -59,6 +65,8 @@ another number, from 1 to 255.
 | `note FARMER TEXT…` | Adds a note |
 | `set FARMER FIELD VALUE` | Sets a field of the profile to one word |
 | `read FARMER notes`, `read FARMER FIELD` | Reads a record |
+| `profile FARMER` | Reads every field that's set, as they stood at one moment |
+| `profile FARMER FIELD…` | The same for just these fields, set or not. None may be named twice |
 | `change FARMER FIELD FROM TO` | Sets the field if it holds FROM, where `-` means unset |
 | `crash r2`, `crash leader` | Stops a replica, or the one that led last |
 | `restart r2`, `restart all` | Starts replicas that have crashed |
@@ -87,6 +95,10 @@ Answers share their notes, so a busy record's memory only doubles at twice the s
 for one farmer, with a read after each, take 70 MB and 2 seconds. The time still goes up fourfold,
 since each answer is worked out and audited in full.
 
+Adding `--profiles 10000` to that random run adds about 15% to its time and its memory. A profile
+replays each covered field's log as a read does, and its answer holds a copy of each value. One of
+50,000 fields takes about a second.
+
 Heartbeats are played even when nothing else happens, so a simulated day takes about 3 seconds.
 
 ## What's proved, checked and tested
@@ -98,21 +110,29 @@ repeated or delayed.
   began.
 - Recovery keeps every acknowledged update. From the view that acknowledged it on, no replica's log
   puts it after an operation on its record that was sent later than its receipt.
-- A slow answer is just what the operations ahead of it add up to. It isn't given until a majority
-  has stored them and it, and every later view's log begins with the same.
+- A slow answer, other than a profile, is just what the operations ahead of it add up to. No slow
+  answer is given until a majority has stored those and the operation itself, in its leader's view,
+  and every later view's log begins with the same.
+- A profile shows every covered field that's set, and no other, as its leader's logs had them at one
+  moment between its sending and its answer. It reflects every update to them that was acknowledged
+  before it began. If it reflects an update, it reflects every covered one that was acknowledged
+  before that was sent.
+- A profile isn't answered until a majority has stored each field as it's shown, and every later
+  view's logs begin with the same. No question that's sent after its answer sees an earlier state of
+  those fields, and nor does a profile with a later moment.
 - The replicas of one view agree on each record's order. Nothing is in it twice, and nothing is in
   it that a sender didn't send for that record.
 
 **Proved of each node:**
-- A sender never offers a read or a conditional change on the quick path, and never counts one as
-  quick. What may go that way is answered with a bare receipt, whatever is stored.
+- A sender never offers a read, a profile or a conditional change on the quick path, and never
+  counts one as quick. What may go that way is answered with a bare receipt, whatever is stored.
 - Until it times out, an update's sender takes a quick receipt exactly when its replies, within one
   view, meet the rule above. It only counts replies that it got, and a slow outcome is the answer
   that it was sent.
 - The reason that a sender gives for its path is true of its request, or of the replies that it had
   counted when it took that path.
 - Filing an update orders nothing. Within a view, a leader's log for a record only grows when it's
-  asked to order something on that record.
+  asked to order something on that record, or for a profile that covers it.
 - A replica ignores a message from an earlier view. Its logs only grow within a view, and once it
   has reported for a later view it stores nothing more for an earlier one.
 - A leader that restarts calls for the next view, even if it was still gathering reports.
@@ -126,24 +146,27 @@ panics.
 
 **Checked in every run,** by an audit of each recovery and of the final order: nothing that was
 answered is lost, repeated, on the wrong record or put after something sent later to its record, and
-every answer fits the final order. It's proved that an audit which finds nothing means this of the
-calls and orders that it was given, and that the exit code is 1 if any audit finds something. That
-every recovery is audited, with the right calls and orders, and that the summary prints the
-findings, is tested by harming a run on purpose.
+every answer fits the final order. For a profile, that means that at one moment while it waited,
+every covered field can have had the value shown, and that it shows no other. It's proved that an
+audit which finds nothing means this of the calls and orders that it was given, and that the exit
+code is 1 if any audit finds something. That every recovery is audited, with the right calls and
+orders, and that the summary prints the findings, is tested by harming a run on purpose. The audit
+also finds a profile that shows an earlier state than one taken before it, which is only tested.
 
 **Only tested:** that every operation is answered once the faults are mended, or while a majority is
-up on a network that's only slow, that an update is quick when it can be, and when a leader is
-replaced. The tests play over a thousand storms of crashes, splits, loss, delay and repeats, and a
-separate model searches for an order that explains every answer. The simulated network, scenario
-files, the printed timeline, when a run ends and how a busy record's memory grows are only tested
-too.
+up on a network that's only slow, that an update is quick when it can be, that a profile takes 20 ms
+and no place in a field, and when a leader is replaced. The tests play over two thousand storms of
+crashes, splits, loss, delay and repeats, and a separate model searches for an order that explains
+every answer. The simulated network, scenario files, the printed timeline with its sorting of a
+profile's fields, the random mix, when a run ends and how memory grows are only tested too.
 
 ## Where things are
 
-The nodes' rules use no clock or network: src/sender.stet, src/replica.stet and
-src/view_change.stet, built on src/quorum.stet, src/record.stet, src/progress.stet and
-src/recovery.stet. src/simulator.stet drives them over src/network.stet, and src/audit.stet checks
-what they did. src/notes.stet lets answers share their notes.
+The nodes' rules use no clock or network: src/sender.stet, src/replica.stet, src/profiles.stet and
+src/view_change.stet, built on src/quorum.stet, src/record.stet, src/progress.stet, src/cuts.stet,
+src/waits.stet and src/recovery.stet. src/simulator.stet drives them over src/network.stet, and
+src/audit.stet and src/moments.stet check what they did. src/notes.stet lets answers share their
+notes.
 
 src/promises.stet says what one step of a replica may do, in `can_become`, and the replica's code is
 proved to keep to it. src/safety.stet proves the cluster's rules from that alone, with its lemmas in
