@@ -9,8 +9,8 @@ A replicated store for a farmers' advice line, and a simulator that shows it at 
 - **Slow path.** A read or a conditional change goes to the leader, which orders that record's
   arrivals, puts the question behind them, and answers when a majority has stored it all. An update
   that has no quick receipt after 30 ms goes this way too.
-- **Profiles.** A profile is slow too. In one step, the leader orders the arrivals of the fields that
-  it covers, notes where their logs end, and logs it among that farmer's profiles. It answers with
+- **Profiles.** A profile is slow too. In one step, the leader orders the covered fields'
+  arrivals, notes where their logs end, and logs it among that farmer's profiles. It answers with
   the fields as they then stood, when a majority has stored each of them and that entry.
 - **Recovery.** A new leader collects a majority's logs and lists. It keeps the longest log of the
   latest view, and sorts the unordered updates by a middle one of their places in the lists.
