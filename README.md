@@ -95,9 +95,9 @@ Answers share their notes, so a busy record's memory only doubles at twice the s
 for one farmer, with a read after each, take 70 MB and 2 seconds. The time still goes up fourfold,
 since each answer is worked out and audited in full.
 
-Adding `--profiles 10000` to that random run adds about 15% to its time and its memory. A profile
-replays each covered field's log as a read does, and its answer holds a copy of each value. One of
-50,000 fields takes about a second.
+Adding `--profiles 10000` to that random run adds about 20% to its time and 12% to its memory. A
+profile replays each covered field's log as a read does, and its answer holds a copy of each value.
+One of 50,000 fields takes about a second.
 
 Heartbeats are played even when nothing else happens, so a simulated day takes about 3 seconds.
 
