@@ -1,7 +1,11 @@
 # Notes
 
 ## Open questions
-None.
+- **Should an excused replica's reply still count once the sender has asked the leader?** Excusing
+  is meant to keep updates quick wherever it can, and to count replies when they come. But by then
+  the leader is going to order the update, and a quick receipt for it would break rule 6. The rule
+  is kept. So with `excuse r3 r4`, `lag r3 1` and `lag r4 1`, a note is slow and takes 30 ms, where
+  with nobody excused it's quick in 11.
 
 ## Rules that must always hold
 1. An operation whose answer reveals stored data never takes the quick path.
@@ -21,6 +25,8 @@ None.
 10. No profile is answered until a majority has stored all that it shows, and has confirmed the
     leader since it began. That goes for an empty profile too, and one with nothing to order.
 11. A profile takes no place in any field.
+12. No sender waits out the quick path's 30 ms for excused replicas alone.
+13. Excusing changes nothing in a scenario with no `excuse`, or in a random run, which draws none.
 
 ## Other rules
 - **Each record has its own order.** The spec leaves an update unordered until a question that it
@@ -35,6 +41,17 @@ None.
   has had, but not what they were.
 - **An update with no quick receipt goes to the leader,** as a question does, so that the line stays
   open while a majority is up.
+- **A sender goes ahead at the end of the millisecond** in which the last replica that isn't excused
+  replies. Excused replicas' replies count until then, so their numbers make no difference. It goes
+  ahead even if the one that's missing is the leader.
+- **If every replica is excused, a sender gives them one round trip,** of 10 ms, so that its update
+  is still quick on a sound network.
+- On a sound network, with the leader and a majority up and the rest excused, an update takes 10 ms
+  if it can be quick, and otherwise 30. If that majority needs a replica that has just restarted,
+  the update waits for it to catch up, as a read does.
+- A sender goes by who was excused when its update was sent. If that's nobody, it waits the whole
+  30 ms for a quick receipt, even once every replica has replied.
+- The timeline shows an `excuse` as it was written, with any repeats, as it does a `split`.
 - **A leader that's heard is kept, however late it hears.** With `lag r0 3000`, r0 stays the leader
   and every question takes 6 seconds, though the other four are well.
 - **No replica loses its disk, and no sender crashes or reuses an id.** A crashed replica keeps its
@@ -57,7 +74,7 @@ None.
   half name some of `crop`, `town` and `phone`, which is never set.
 - A leader sends a heartbeat every 20 ms. A replica that has missed four complains, and moves to the
   next view once enough others to make a majority have replied that they miss the leader too.
-- A sender that's waiting for the leader asks again every 60 ms.
+- A sender that's waiting for the leader asks again every 60 ms, counted from when it first asked.
 - A leader that restarts doesn't resume, even if it was still gathering reports. It calls for the
   next view.
 - Recovery drops an update that too few lists hold to have had a receipt. Its sender asks again.
