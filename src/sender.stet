@@ -35,6 +35,9 @@ pub fn Sender.new(cluster: Cluster, take operation: Operation) -> Sender {
   Sender { cluster, operation, phase }
 }
 
+// Whether it's still on the quick path.
+pub fn Sender.is_offering(self) -> Bool { @phase is :offering(_) }
+
 // What to send, at first and after each timeout. It goes to every replica, so a sender needn't know
 // which one leads.
 pub fn Sender.message(self) -> ToReplica {

@@ -17,7 +17,7 @@ const retry_ms = 60
 // A run ends this long after the last step or answer.
 const quiet_ms = 5000
 
-type Task = perform(Action) | deliver(Packet) | beat | time_out(Id)
+type Task = perform(Action) | deliver(Packet) | beat | time_out(Id) | retry(Id)
 
 // Tasks for the same millisecond run in the order that they were scheduled.
 data Scheduled { at: Int, sequence: Int, task: Task }
@@ -103,10 +103,11 @@ fn Simulation.run_task(edit self, task: Task) {
       for id in 0..@replicas.size { @step_replica(id, (replica, out) => replica.beat(edit out)) }
       @schedule(@now + beat_ms, :beat)
     }
-    :time_out(id) => if edit @senders.get(id) is some(sender) {
+    :time_out(id) => if edit @senders.get(id) is some(sender) and sender.is_offering() {
       sender.time_out()
-      @send_request(id, retry_ms)
+      @send_request(id)
     }
+    :retry(id) => if @senders.has(id) { @send_request(id) }
   }
 }
 
@@ -158,13 +159,17 @@ fn Simulation.start_call(edit self, request: Request) {
   sent = @log(:sent(operation.id))
   @history.calls[operation.id] = Call { operation, sent }
   @senders[operation.id] = Sender(@cluster, operation)
-  @send_request(operation.id, if request.reveals_data() { retry_ms } else { quick_timeout_ms })
+  @send_request(operation.id)
 }
 
-fn Simulation.send_request(edit self, id: Id, timeout_ms: Int) {
+fn Simulation.send_request(edit self, id: Id) {
   message = @senders[id].message()
   for to in 0..@replicas.size { @transmit(:to_replica(to, copy message)) }
-  @schedule(@now + timeout_ms, :time_out(id))
+  if @senders[id].is_offering() {
+    @schedule(@now + quick_timeout_ms, :time_out(id))
+  } else {
+    @schedule(@now + retry_ms, :retry(id))
+  }
 }
 
 fn Simulation.reply(edit self, id: Id, reply: ToSender) {

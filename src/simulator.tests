@@ -54,6 +54,25 @@ test "the quick path can spare one replica of five, and the slow path two" {
   expect history.route(3) is none
 }
 
+// When r0 is asked to order something in the first 200 ms, whether or not it's up to hear it.
+fn times_asked(script: Str) -> List<Int> {
+  cluster = Cluster { size: 5 }
+  var simulation = Simulation(cluster, scenario.parse(script, cluster), 1), times = List<Int>()
+  while simulation.queue.peek() is some(next) and next.at < 200 {
+    if next.task is :deliver(:to_replica(0, :order(_))) { times.push(next.at) }
+    expect simulation.advance()
+  }
+
+  times
+}
+
+const three_down = "0 crash r2\n0 crash r3\n0 crash r4"
+
+test "a sender that's waiting for the leader asks again every 60 ms" {
+  expect times_asked("{three_down}\n0 read amina notes") == [5, 65, 125, 185]
+  expect times_asked("{three_down}\n0 note amina rust") == [35, 95, 155]
+}
+
 // Replica 1 gets the second note first.
 const crossed_notes = "0 lag r1 4\n0 note amina one\n1 lag r1 0\n1 note amina two"
 
