@@ -1,7 +1,7 @@
 // The rules that the sender of one operation follows, until it has an answer.
 import ./advice { Answer, Operation }
 import ./protocol { ToReplica, ToSender }
-import ./quorum { Cluster, Filing, Grounds, Shortfall, View, is_backed, is_true_of }
+import ./quorum { Cluster, Filing, Grounds, ReplicaId, Shortfall, View, is_backed, is_true_of }
 
 // Which way an operation went, and why.
 pub type Route = quick(Grounds) | slow(SlowReason)
@@ -11,18 +11,28 @@ pub data Outcome { answer: Answer, route: Route, view: View }
 
 type Phase = offering(filings: List<Filing?>) | asking_leader(SlowReason)
 
-pub type Sender { cluster: Cluster, pub readonly operation: Operation, phase: Phase }
+pub type Sender {
+  cluster: Cluster,
+  pub readonly operation: Operation,
+  excused: Set<ReplicaId>,  // the replicas that it doesn't wait for
+  phase: Phase,
+}
   claim (@phase == :asking_leader(:reveals_data)) == @operation.request.reveals_data()
   claim if @phase is :offering(filings) { filings.size == @cluster.size }
   claim every method { @operation == old @operation and @cluster == old @cluster }
+  claim every method { @excused == old @excused }
 
 // The filing that it's counting for a replica. It counts none once it has turned to the leader.
 pub spec fn Sender.filing_of(self, replica: Int) -> Filing? {
   if @phase is :offering(filings) and filings.get(replica) is some(filing) { filing } else { none }
 }
 
-pub fn Sender.new(cluster: Cluster, take operation: Operation) -> Sender {
-  claim result.cluster == cluster and result.operation == operation
+pub fn Sender.new(
+  cluster: Cluster,
+  take operation: Operation,
+  take excused: Set<ReplicaId> = Set(),
+) -> Sender {
+  claim result.cluster == cluster and result.operation == operation and result.excused == excused
   claim every replica: Int { result.filing_of(replica) is none }
   claim operation.request.reveals_data() or result.phase is :offering(_)
 
@@ -32,11 +42,28 @@ pub fn Sender.new(cluster: Cluster, take operation: Operation) -> Sender {
     :offering(List.filled_by(cluster.size, _ => none))
   }
 
-  Sender { cluster, operation, phase }
+  Sender { cluster, operation, excused, phase }
 }
 
 // Whether it's still on the quick path.
 pub fn Sender.is_offering(self) -> Bool { @phase is :offering(_) }
+
+// Whether it should time out early, since all but the excused have filed its update.
+pub fn Sender.can_go_ahead(self) -> Bool {
+  claim result
+    == (@is_offering() and not @excused.is_empty() and every replica in 0..@cluster.size {
+      @excused.has(replica) or @filing_of(replica) is not none
+    })
+
+  :offering(filings) = @phase else return false
+  if @excused.is_empty() { return false }
+
+  for replica, filing in filings {
+    if filing is none and not @excused.has(replica) { return false }
+  }
+
+  true
+}
 
 // What to send, at first and after each timeout. It goes to every replica, so a sender needn't know
 // which one leads.

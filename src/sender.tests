@@ -1,5 +1,4 @@
 import ./helpers { note, notes_answer, question }
-import ./quorum { ReplicaId }
 
 const five = Cluster { size: 5 }
 
@@ -28,4 +27,32 @@ test "a question waits for the leader, whatever else it's told" {
   for replica in 0..5 { expect sender.receive(filed(replica)) is none }
   expect sender.receive(:answered(2, notes_answer([])))
     == Outcome { answer: notes_answer([]), route: :slow(:reveals_data), view: 2 }
+}
+
+test "a sender can go ahead once all but the excused have filed its update" {
+  var sender = Sender(five, note(1), Set.of([2, 3, 4]))
+  for replica in [0, 3, 0] {
+    expect sender.receive(filed(replica)) is none and not sender.can_go_ahead()
+  }
+
+  expect sender.receive(filed(1)) is none and sender.can_go_ahead()
+}
+
+test "an excused replica's reply counts until the sender has turned to the leader" {
+  var sender = Sender(five, note(1), Set.of([3, 4]))
+  for replica in 0..3 { _ = sender.receive(filed(replica)) }
+  var gone_ahead = copy sender
+  gone_ahead.time_out()
+
+  expect sender.receive(filed(4))?.route == :quick(:same_place(4, 0))
+  expect gone_ahead.receive(filed(4)) is none and not gone_ahead.can_go_ahead()
+}
+
+test "with nobody excused, a sender doesn't go ahead even when every replica has replied" {
+  var sender = Sender(five, note(1))
+  for replica in 0..5 {
+    expect sender.receive(:filed(replica, Filing { view: replica % 2, place: 0 })) is none
+  }
+
+  expect not sender.can_go_ahead()
 }
