@@ -70,6 +70,7 @@ another number, from 1 to 255.
 | `change FARMER FIELD FROM TO` | Sets the field if it holds FROM, where `-` means unset |
 | `crash r2`, `crash leader` | Stops a replica, or the one that led last |
 | `restart r2`, `restart all` | Starts replicas that have crashed |
+| `excuse r3 r4`, `excuse none` | Excuses just these replicas, until the next `excuse`. Updates that are sent meanwhile don't wait for them |
 | `split r0 r1`, `heal` | Cuts these replicas off from the others, until `heal` or the next `split`. Senders reach both sides |
 | `lag r2 40` | Adds 40 ms to each packet sent to r2 from now on |
 | `jitter 4` | Adds up to 4 ms to every packet |

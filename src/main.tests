@@ -18,6 +18,12 @@ const overtaken_output: Str = embed "../test/golden/profiles/overtaken.out"
 const recovered_output: Str = embed "../test/golden/profiles/recovered.out"
 const replaced_output: Str = embed "../test/golden/profiles/replaced.out"
 const unconfirmed_output: Str = embed "../test/golden/profiles/unconfirmed.out"
+const spared_output: Str = embed "../test/golden/excused/spared.out"
+const counted_output: Str = embed "../test/golden/excused/counted.out"
+const questions_output: Str = embed "../test/golden/excused/questions.out"
+const withdrawn_output: Str = embed "../test/golden/excused/withdrawn.out"
+const too_late_output: Str = embed "../test/golden/excused/too_late.out"
+const leading_output: Str = embed "../test/golden/excused/leading.out"
 
 fn with_tool(scene: fn()) {
   scenarios.run(main, autostart: false, files: [("in", "0 note amina rust\n")], scene)
@@ -244,6 +250,72 @@ test "a profile that names a field twice, or names notes, is refused" with scena
     expect run_command("run -", input: script) == refusal("line 2: a field is named twice")
     expect run_command("run -", input: "0 profile amina notes")
       == refusal("line 1: a field can't be called notes")
+  })
+}
+
+test "an update is still quick without one excused replica" with scenarios {
+  expect_output(spared_output, """
+    0 crash r4
+    0 excuse r4
+    0 set amina crop maize
+    20 note amina armyworm on the east plot
+    40 read amina crop
+    """)
+}
+
+test "an excused replica's reply counts" with scenarios {
+  expect_output(counted_output, """
+    0 excuse r1
+    0 lag r4 40
+    0 note amina rain came late
+    """)
+}
+
+test "changes and profiles take no notice of an excuse" with scenarios {
+  expect_output(questions_output, """
+    0 set amina crop maize
+    20 crash r3
+    20 crash r4
+    20 excuse r3 r4
+    30 change amina crop maize beans
+    60 profile amina
+    """)
+}
+
+test "after `excuse none`, an update waits for every replica again" with scenarios {
+  expect_output(withdrawn_output, """
+    0 crash r3
+    0 crash r4
+    0 excuse r3 r4
+    10 excuse none
+    20 note bao seed arrived
+    """)
+}
+
+test "an excuse doesn't cover an update that was already sent" with scenarios {
+  expect_output(too_late_output, """
+    0 crash r3
+    0 crash r4
+    0 note bao seed arrived
+    2 excuse r3 r4
+    """)
+}
+
+test "an excused replica may take over" with scenarios {
+  expect_output(leading_output, """
+    0 excuse r1
+    0 set amina crop maize
+    60 crash r0
+    200 read amina crop
+    """)
+}
+
+test "an excuse that names an unknown replica, or nothing, is refused" with scenarios {
+  with_tool(() => {
+    expect run_command("run -", input: "0 note amina hello\n5 excuse r4 r5\n")
+      == refusal("line 2: no such replica")
+    expect run_command("run -", input: "0 excuse\n")
+      == refusal("line 1: unknown action, or the wrong number of words after it")
   })
 }
 

@@ -10,6 +10,7 @@ pub type Action =
   | restart(ReplicaId)
   | restart_all
   | network(Condition)
+  | excuse(List<ReplicaId>)  // from now on, updates don't wait for these replicas
 
 pub data Step { at: Milliseconds, action: Action }
 
@@ -64,7 +65,9 @@ fn parse_action(words: [Str], cluster: Cluster) -> Action {
     ["crash", replica] => :crash(parse_replica(replica, cluster))
     ["restart", "all"] => :restart_all
     ["restart", replica] => :restart(parse_replica(replica, cluster))
-    ["split", _, ..] => :network(:split(words[1..].map(word => parse_replica(word, cluster))))
+    ["excuse", "none"] => :excuse([])
+    ["excuse", _, ..] => :excuse(parse_replicas(words[1..], cluster))
+    ["split", _, ..] => :network(:split(parse_replicas(words[1..], cluster)))
     ["heal"] => :network(:heal)
     ["lag", replica, delay] => :network(:lag(parse_replica(replica, cluster), parse_delay(delay)))
     ["jitter", delay] => :network(:jitter(parse_delay(delay)))
@@ -96,6 +99,10 @@ fn parse_replica(word: Str, cluster: Cluster) -> ReplicaId {
   ReplicaId(number)
 }
 
+fn parse_replicas(words: [Str], cluster: Cluster) -> List<ReplicaId> {
+  words.map(word => parse_replica(word, cluster))
+}
+
 fn parse_milliseconds(word: Str) -> Milliseconds? { Milliseconds.of(try word.parse_digits(10)) }
 
 fn parse_delay(word: Str) -> Milliseconds { parse_milliseconds(word) else fail Problem.bad_delay }
@@ -115,6 +122,8 @@ pub fn action_text(action: Action) -> Text {
     :crash_leader => "crash leader"
     :restart(replica) => "restart r{replica}"
     :restart_all => "restart all"
+    :excuse([]) => "excuse none"
+    :excuse(replicas) => "excuse {replicas_text(replicas)}"
     :network(:split(replicas)) => "split {replicas_text(replicas)}"
     :network(:heal) => "heal"
     :network(:lag(replica, delay)) => "lag r{replica} {delay}"

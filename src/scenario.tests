@@ -13,6 +13,8 @@ const every_action = """
   30 crash leader
   40 restart r4
   40 restart all
+  40 excuse r4 r3 r4
+  40 excuse none
   50 split r0 r1
   50 heal
   60 lag r2 40
@@ -57,4 +59,7 @@ test problem_with {
   "5 profile"                      => :unknown_action
   "5 profile amina crop notes"     => :reserved_field
   "5 profile amina crop town crop" => :repeated_field
+  "5 excuse"                       => :unknown_action
+  "5 excuse r4 r5"                 => :unknown_replica
+  "5 excuse none r4"               => :unknown_replica
 }

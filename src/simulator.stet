@@ -29,6 +29,7 @@ type Simulation {
   network: Network,
   replicas: List<Replica>,
   crashed: Set<ReplicaId> = Set(),
+  excused: Set<ReplicaId> = Set(),
   senders: Map<Id, Sender> = Map(),  // those that are still waiting
   queue: Heap<Scheduled> = Heap(),
   scheduled_count: Int = 0,
@@ -128,6 +129,10 @@ fn Simulation.perform(edit self, action: Action) {
       @log(:fault(action))
       @network.set(condition)
     }
+    :excuse(replicas) => {
+      @log(:fault(action))
+      @excused = Set.of(replicas)
+    }
   }
 }
 
@@ -158,7 +163,7 @@ fn Simulation.start_call(edit self, request: Request) {
   operation = Operation { id: @history.calls.size + 1, request }
   sent = @log(:sent(operation.id))
   @history.calls[operation.id] = Call { operation, sent }
-  @senders[operation.id] = Sender(@cluster, operation)
+  @senders[operation.id] = Sender(@cluster, operation, @excused)
   @send_request(operation.id)
 }
 
@@ -174,12 +179,20 @@ fn Simulation.send_request(edit self, id: Id) {
 
 fn Simulation.reply(edit self, id: Id, reply: ToSender) {
   edit sender = @senders.get(id) else return
-  outcome = sender.receive(reply) else return
+  outcome = sender.receive(reply) else {
+    if sender.can_go_ahead() { @go_ahead(id) }
+    return
+  }
+
   @senders.swap_remove(id)
   at = @log(:finished(id))
   @history.calls[id].finish = Finish { at, outcome }
   @keep_running_after(@now)
 }
+
+// Times out at the end of this millisecond, behind any other replies that arrive in it. Those may
+// still make the update quick, which none can once the leader has been asked to order it.
+fn Simulation.go_ahead(edit self, id: Id) { @schedule(@now, :time_out(id)) }
 
 // Each record's log, and then its arrivals, in the order that this replica would give them.
 fn Simulation.orders(self, id: ReplicaId) -> Orders {

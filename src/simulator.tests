@@ -71,6 +71,7 @@ const three_down = "0 crash r2\n0 crash r3\n0 crash r4"
 test "a sender that's waiting for the leader asks again every 60 ms" {
   expect times_asked("{three_down}\n0 read amina notes") == [5, 65, 125, 185]
   expect times_asked("{three_down}\n0 note amina rust") == [35, 95, 155]
+  expect times_asked("{three_down}\n0 excuse r2 r3 r4\n0 note amina rust") == [15, 75, 135, 195]
 }
 
 // Replica 1 gets the second note first.
@@ -262,4 +263,50 @@ test "a profile that waited out an outage is answered as it was taken" {
     """)
   expect history.answer(2) == profile_answer([("crop", "maize")])
   expect history.answer(3) == :changed
+}
+
+test "an update doesn't wait for excused replicas that are down" {
+  history = play("0 crash r3\n0 crash r4\n0 excuse r3 r4\n0 note amina rust\n0 set bao crop rice")
+  id = each(1, 2)
+  expect history.route(id) == :slow(:fell_back(:too_few(3)))
+  expect history.took_ms(id) == 30
+}
+
+test "an update is quick, and stays unordered, if the excused reply along with the others" {
+  history = play("0 excuse {each("r3 r4", "r0 r1", "r1 r2 r3 r4", "r4 r4 r3")}\n0 note amina rust")
+  expect history.route(1) == :quick(:same_place(4, 0))
+  expect history.took_ms(1) == 10
+  expect history.unordered == [1]
+}
+
+test "an update that the leader was asked to order isn't quick, whatever replies come next" {
+  history = play("0 excuse r3 r4\n0 lag r3 1\n0 lag r4 1\n0 note amina rust")
+  expect history.route(1) == :slow(:fell_back(:too_few(3)))
+  expect history.took_ms(1) == 30
+}
+
+// The second note goes ahead first, and the leader orders both for it.
+test "crossed updates don't wait for an excused replica either" {
+  history = play("0 crash r4\n0 excuse r4\n{crossed_notes}")
+  expect history.route(1) == :slow(:fell_back(:places_differ))
+  expect history.took_ms(1) == 31 and history.took_ms(2) == 30
+}
+
+test "an update still waits for a replica that's down and isn't excused" {
+  history = play("0 crash r3\n0 crash r4\n0 excuse r3 r4\n0 excuse r4 r4\n0 note amina rust")
+  expect history.took_ms(1) == 50
+}
+
+test "an excuse outlasts a crash, a restart and a heal, and covers what was sent under it" {
+  history = play("""
+    0 excuse r3 r4
+    0 crash r3
+    10 restart all
+    10 heal
+    20 crash r3
+    20 crash r4
+    20 note amina rust
+    21 excuse none
+    """)
+  expect history.took_ms(1) == 30
 }
