@@ -3,7 +3,7 @@
 import ./advice { Id, Operation, Request }
 import ./audit { Orders }
 import ./history { Call, Entry, Event, Finish, History, Instant }
-import ./network { Network }
+import ./network { Network, latency_ms }
 import ./protocol { Outbox, Packet, ToSender }
 import ./quorum { Cluster, ReplicaId, View }
 import ./replica { Replica }
@@ -11,13 +11,14 @@ import ./scenario { Action, Step }
 import ./sender { Sender }
 
 const beat_ms = 20
+const round_trip_ms = 2 * latency_ms
 const quick_timeout_ms = 30
 const retry_ms = 60
 
 // A run ends this long after the last step or answer.
 const quiet_ms = 5000
 
-type Task = perform(Action) | deliver(Packet) | beat | time_out(Id) | retry(Id)
+type Task = perform(Action) | deliver(Packet) | beat | go_ahead(Id) | time_out(Id) | retry(Id)
 
 // Tasks for the same millisecond run in the order that they were scheduled.
 data Scheduled { at: Int, sequence: Int, task: Task }
@@ -104,6 +105,7 @@ fn Simulation.run_task(edit self, task: Task) {
       for id in 0..@replicas.size { @step_replica(id, (replica, out) => replica.beat(edit out)) }
       @schedule(@now + beat_ms, :beat)
     }
+    :go_ahead(id) => @go_ahead(id)
     :time_out(id) => if edit @senders.get(id) is some(sender) and sender.is_offering() {
       sender.time_out()
       @send_request(id)
@@ -165,6 +167,11 @@ fn Simulation.start_call(edit self, request: Request) {
   @history.calls[operation.id] = Call { operation, sent }
   @senders[operation.id] = Sender(@cluster, operation, @excused)
   @send_request(operation.id)
+
+  // If every replica is excused, there's no reply to go by. One round trip lets it still be quick.
+  if @senders[operation.id].can_go_ahead() {
+    @schedule(@now + round_trip_ms, :go_ahead(operation.id))
+  }
 }
 
 fn Simulation.send_request(edit self, id: Id) {

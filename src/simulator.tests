@@ -310,3 +310,18 @@ test "an excuse outlasts a crash, a restart and a heal, and covers what was sent
     """)
   expect history.took_ms(1) == 30
 }
+
+const all_excused = "0 excuse r0 r1 r2 r3 r4"
+
+test "with every replica excused, an update is still quick if it can be" {
+  history = play("{all_excused}\n0 crash r4\n0 note amina rust")
+  expect history.route(1) == :quick(:same_place(4, 0))
+  expect history.took_ms(1) == 10
+  expect history.unordered == [1]
+}
+
+test "with every replica excused, a sender goes ahead after one round trip, even with no reply" {
+  expect play("{all_excused}\n0 crash r3\n0 crash r4\n0 note amina rust").took_ms(1) == 30
+  expect times_asked("{all_excused}\n0 crash r0\n0 crash r1\n{three_down}\n0 note amina rust")
+    == [15, 75, 135, 195]
+}
