@@ -1,0 +1,126 @@
+// When a sender goes ahead without excused replicas, judged from the scenario and the timeline.
+import random
+import ./history { Call, History }
+import ./quorum { Cluster }
+import ./scenario
+import ./simulator
+
+// How one replica stands for a whole run.
+data Standing { is_up: Bool, is_excused: Bool, lag: Int = 0 }
+
+fn play(standings: [Standing], requests: Str) -> History {
+  var script = "", excused = ""
+  for id, standing in standings {
+    script.add(if standing.is_up { "0 lag r{id} {standing.lag}\n" } else { "0 crash r{id}\n" })
+    if standing.is_excused { excused.add(" r{id}") }
+  }
+
+  script.add("0 excuse {if excused.is_empty() { "none" } else { excused }}\n{requests}")
+  cluster = Cluster { size: u8(standings.size) }
+  history = simulator.run(cluster, scenario.parse(script, cluster), 1)
+  expect history.violations == []
+  history
+}
+
+// The large quorum for each size of cluster, from 1.
+const quick_needs = [1, 2, 3, 3, 4, 5, 6, 6, 7]
+
+type Happening = quick_receipt(at: Int) | ordered(at: Int)
+
+// All that should become of one note that's sent at 0 ms, if r0 is up.
+fn expected(standings: [Standing]) -> Happening {
+  lag = standings[0].lag
+  for now in 10..30 {
+    filed = standings.filter(each => each.is_up and 10 + each.lag <= now)
+    if 10 + lag <= now and filed.size >= quick_needs[standings.size - 1] {
+      return :quick_receipt(now)
+    }
+
+    awaited = standings.count(each => not each.is_excused)
+    if awaited < standings.size and filed.count(each => not each.is_excused) == awaited {
+      return :ordered(now + 5 + lag)
+    }
+  }
+
+  :ordered(30 + 5 + lag)
+}
+
+fn happenings(history: History) -> List<Happening> {
+  var found = List<Happening>()
+  for entry in history.timeline {
+    if entry.event is :decided(_, :ordered(_, _, _)) { found.push(:ordered(entry.at)) }
+    if entry.event is :finished(id) and history.calls[id].finish?.outcome.route is some(:quick(_)) {
+      found.push(:quick_receipt(entry.at))
+    }
+  }
+
+  found
+}
+
+fn check_one_note(seed: Int) {
+  var rng = random.stream(seed, 1), standings = List<Standing>()
+  for id in 0..rng.between(1, 9) {
+    standings.push(Standing {
+      is_up: id == 0 or rng.chance(0.8),
+      is_excused: rng.chance(0.5),
+      lag: rng.below([1, 3, 30][rng.below(3)]),
+    })
+  }
+
+  expect (seed, happenings(play(standings, "0 note amina rust"))) == (seed, [expected(standings)])
+}
+
+test "in fixed clusters, a note is quick or is ordered just when the model says" {
+  set_time_limit(120s)
+  for seed in 0..1500 { check_one_note(seed) }
+}
+
+test "in any cluster, a note is quick or is ordered just when the model says" (seed: Int) {
+  check_one_note(seed)
+}
+
+fn took_ms(history: History, call: Call) -> Int? {
+  history.timeline[(try call.finish).at].at - history.timeline[call.sent].at
+}
+
+const updates: List<Text> = ["note amina rust", "set amina crop rice", "set amina crop beans"]
+const questions: List<Text> = ["read amina notes", "change amina crop rice maize", "profile amina"]
+
+// A minority is down and excused, and some that are up are excused too. Many senders overlap.
+fn check_sound_network(size: Int, seed: Int, has_questions: Bool) {
+  var rng = random.stream(seed, 1), standings = List<Standing>(), script = "", now = 0
+  down = rng.sample(List.filled_by(size - 1, i => i + 1), rng.below((size + 1) / 2))
+  for id in 0..size {
+    standings.push(Standing {
+      is_up: not down.has(id),
+      is_excused: down.has(id) or rng.chance(0.5),
+    })
+  }
+
+  requests = if has_questions { updates + questions } else { updates }
+  for _ in 0..30 {
+    script.add("{now} {requests[rng.below(requests.size)]}\n")
+    now += rng.below(8)
+  }
+
+  history = play(standings, script)
+  can_be_quick = size - down.size >= quick_needs[size - 1]
+  for id, call in history.calls {
+    took = took_ms(history, call) else panic("seed {seed}: #{id} was unanswered")
+    if call.operation.request.reveals_data() {
+      expect (seed, id, took) == (seed, id, if size == 1 { 10 } else { 20 })
+    } else if has_questions {
+      // A question can put the leader's places ahead of the others', so an update may go either
+      // way.
+      expect (seed, id, took <= 30) == (seed, id, true)
+    } else {
+      expect (seed, id, took) == (seed, id, if can_be_quick { 10 } else { 30 })
+    }
+  }
+}
+
+test "on a sound network with the absent excused, every update has its receipt within 30 ms" {
+  set_time_limit(120s)
+  (size, has_questions) = (each(1..10), each(false, true))
+  for seed in 0..30 { check_sound_network(size, seed, has_questions) }
+}
