@@ -6,7 +6,7 @@ import ./audit { Orders }
 import ./helpers { notes_answer, profile_answer }
 import ./history { Call, History }
 import ./network { Milliseconds }
-import ./quorum { Cluster }
+import ./quorum { Cluster, ReplicaId }
 import ./scenario { Action, Step }
 import ./simulator
 
@@ -209,7 +209,10 @@ fn seen_in(calls: Map<Id, Call>, seed: Int) -> (List<Seen>, List<Seen>) {
 }
 
 fn check_storm(size: u8, seed: Int, has_profiles: Bool = false) {
-  history = simulator.run(Cluster { size }, storm(size, seed, has_profiles), seed)
+  check_history(simulator.run(Cluster { size }, storm(size, seed, has_profiles), seed), seed)
+}
+
+fn check_history(history: History, seed: Int) {
   (on_notes, on_fields) = seen_in(history.calls, seed)
   expect (seed, is_linearizable(on_notes), is_linearizable(on_fields)) == (seed, true, true)
   expect (seed, history.violations) == (seed, [])
@@ -238,6 +241,41 @@ test "through fixed storms with profiles, all the fields fit one order of the ca
 
 test "through any storm with profiles, all the fields fit one order of the calls" (seed: Int) {
   check_storm(5, seed, has_profiles: true)
+}
+
+// A storm in which any replicas may be excused, whether they're up or down.
+fn check_storm_with_excuses(size: u8, seed: Int) {
+  var rng = random.stream(seed, 2), steps = List<Step>()
+  for step in storm(size, seed, rng.chance(0.5)) {
+    if rng.chance(0.3) {
+      excused = rng.sample(List.filled_by(size, id => ReplicaId(id)), rng.between(0, size))
+      steps.push(Step { at: step.at, action: :excuse(excused) })
+    }
+
+    steps.push(step)
+  }
+
+  history = simulator.run(Cluster { size }, steps, seed)
+  check_history(history, seed)
+
+  // No update with a quick receipt is ordered for its own sake.
+  for entry in history.timeline {
+    if entry.event is :decided(_, :ordered(_, cause, _)) {
+      expect (seed, history.calls[cause].finish?.outcome.route is some(:slow(_))) == (seed, true)
+    }
+  }
+}
+
+test "through fixed storms with excuses, answers fit one order and quick updates ask for none" {
+  set_time_limit(120s)
+  size: u8 = each(1, 2, 3, 4, 5, 7)
+  for seed in 0..150 { check_storm_with_excuses(size, seed) }
+}
+
+test "through any storm with excuses, answers fit one order and quick updates ask for none" (
+  seed: Int,
+) {
+  check_storm_with_excuses(5, seed)
 }
 
 // Each record's operations, in the order that the leader announced them.
