@@ -66,3 +66,20 @@ echo '3000 restart all' >> in
 "$PROGRAM" run in --summary > out
 expect_text '10000 SLOW'
 expect_all_answered
+
+# 50,000 updates go ahead without two replicas that are away.
+printf '0 crash r3\n0 crash r4\n0 excuse r3 r4\n' > in
+seq 50000 | awk '{ print $1, "set farmer" $1 % 1000, "crop", $1 }' >> in
+"$PROGRAM" run in --summary > out
+expect_text '50000 SLOW   too few replicas replied in time    median 30 ms'
+expect_all_answered
+
+# The largest cluster does without all that it can, and then has every replica excused.
+seq 128 254 | awk '{ print "0 crash r" $1 }' > in
+echo "0 excuse $(seq -s ' ' -f 'r%g' 128 254)" >> in
+seq 200 | awk '{ print $1, "note amina", $1 }' >> in
+echo "200 excuse $(seq -s ' ' -f 'r%g' 0 254)" >> in
+seq 201 400 | awk '{ print $1, "note amina", $1 }' >> in
+"$PROGRAM" run in --replicas 255 > out
+[ "$(grep -c 'SLOW in 30 ms -> receipt (128 of 255 ' out)" = 400 ] || { tail -n 12 out; exit 1; }
+expect_all_answered
