@@ -9,6 +9,9 @@ A replicated store for a farmers' advice line, and a simulator that shows it at 
 - **Slow path.** A read or a conditional change goes to the leader, which orders that record's
   arrivals, puts the question behind them, and answers when a majority has stored it all. An update
   that has no quick receipt after 30 ms goes this way too.
+- **Excused replicas.** A sender doesn't wait for replicas that are known to be away. Once all the
+  others have filed its update, it has a quick receipt or goes to the leader. With two of five down
+  and excused, an update takes 30 ms in place of 50. The quorums are the same.
 - **Profiles.** A profile is slow too. In one step, the leader orders the covered fields'
   arrivals, notes where their logs end, and logs it among that farmer's profiles. It answers with
   the fields as they then stood, when a majority has stored each of them and that entry.
@@ -127,9 +130,12 @@ repeated or delayed.
 **Proved of each node:**
 - A sender never offers a read, a profile or a conditional change on the quick path, and never
   counts one as quick. What may go that way is answered with a bare receipt, whatever is stored.
-- Until it times out, an update's sender takes a quick receipt exactly when its replies, within one
-  view, meet the rule above. It only counts replies that it got, and a slow outcome is the answer
-  that it was sent.
+- Until it turns to the leader, an update's sender takes a quick receipt exactly when its replies,
+  within one view, meet the rule above, whoever is excused. It takes none after that. It only counts
+  replies that it got, and a slow outcome is the answer that it was sent.
+- A sender on the quick path says that it can go ahead exactly when it was given some replicas to
+  excuse, and it has a reply from all the others. That the simulator gives it the right ones, and
+  then sends it to the leader on time, is only tested.
 - The reason that a sender gives for its path is true of its request, or of the replies that it had
   counted when it took that path.
 - Filing an update orders nothing. Within a view, a leader's log for a record only grows when it's
@@ -155,11 +161,12 @@ orders, and that the summary prints the findings, is tested by harming a run on 
 also finds a profile that shows an earlier state than one taken before it, which is only tested.
 
 **Only tested:** that every operation is answered once the faults are mended, or while a majority is
-up on a network that's only slow, that an update is quick when it can be, that a profile takes 20 ms
-and no place in a field, and when a leader is replaced. The tests play over two thousand storms of
-crashes, splits, loss, delay and repeats, and a separate model searches for an order that explains
-every answer. The simulated network, scenario files, the printed timeline with its sorting of a
-profile's fields, the random mix, when a run ends and how memory grows are only tested too.
+up on a network that's only slow, that an update is quick when it can be, that it takes 30 ms at
+most on a sound network with the absent excused, that a profile takes 20 ms and no place in a field,
+and when a leader is replaced. The tests play over two thousand storms of crashes, splits, loss,
+delay and repeats, and a separate model searches for an order that explains every answer. The
+simulated network, scenario files, the printed timeline with its sorting of a profile's fields, the
+random mix, when a run ends and how memory grows are only tested too.
 
 ## Where things are
 
