@@ -107,6 +107,8 @@ Heartbeats are played even when nothing else happens, so a simulated day takes a
 
 ## What's proved, checked and tested
 
+A *view* is one leader's turn, and a record's *log* is the operations on it that have been ordered.
+
 **Proved of a whole cluster,** in src/safety.stet. This is for every cluster size and every run of
 the replicas' real rules, whichever replicas crash and restart, and whichever packets are lost,
 repeated or delayed.
@@ -130,19 +132,22 @@ repeated or delayed.
 **Proved of each node:**
 - A sender never offers a read, a profile or a conditional change on the quick path, and never
   counts one as quick. What may go that way is answered with a bare receipt, whatever is stored.
-- Until it turns to the leader, an update's sender takes a quick receipt exactly when its replies,
-  within one view, meet the rule above, whoever is excused. It takes none after that. It only counts
-  replies that it got, and a slow outcome is the answer that it was sent.
-- A sender on the quick path says that it can go ahead exactly when it was given some replicas to
-  excuse, and it has a reply from all the others. That the simulator gives it the right ones, and
-  then sends it to the leader on time, is only tested.
+- An update gets a quick receipt exactly when its sender has heard, within one view, that a large
+  quorum with the leader filed it at one place, or that every replica filed it. Excusing doesn't
+  change that, but no receipt is quick once the sender has turned to the leader. It's proved that a
+  large quorum is enough to be safe. That it's 4 of 5, and not all 5, is only tested.
+- A sender only counts replies that it got, and the latest from each replica. A slow outcome is the
+  answer that it was sent.
+- A sender on the quick path is ready to go ahead exactly when some replicas are excused, and all
+  the others have replied. That it's told the right ones, and then turns to the leader on time, is
+  only tested.
 - The reason that a sender gives for its path is true of its request, or of the replies that it had
   counted when it took that path.
 - Filing an update orders nothing. Within a view, a leader's log for a record only grows when it's
   asked to order something on that record, or for a profile that covers it.
 - A replica ignores a message from an earlier view. Its logs only grow within a view, and once it
   has reported for a later view it stores nothing more for an earlier one.
-- A leader that restarts calls for the next view, even if it was still gathering reports.
+- A leader that restarts moves on to the next view, even if it was still gathering reports.
 
 **Where those proofs stop.** They take it that a replica keeps its state through a crash, that the
 network doesn't forge or alter a packet, and that no sender crashes or reuses an id. The simulator
@@ -151,22 +156,34 @@ counts an operation as acknowledged once the replicas have sent the replies that
 to need. The proofs say that no answer is wrong, and not that one is ever given, or that nothing
 panics.
 
-**Checked in every run,** by an audit of each recovery and of the final order: nothing that was
-answered is lost, repeated, on the wrong record or put after something sent later to its record, and
-every answer fits the final order. For a profile, that means that at one moment while it waited,
-every covered field can have had the value shown, and that it shows no other. It's proved that an
-audit which finds nothing means this of the calls and orders that it was given, and that the exit
-code is 1 if any audit finds something. That every recovery is audited, with the right calls and
-orders, and that the summary prints the findings, is tested by harming a run on purpose. The audit
-also finds a profile that shows an earlier state than one taken before it, which is only tested.
+**Checked in every run,** by an audit of each recovery and of the final order:
+- Nothing that was answered is lost, repeated or on the wrong record.
+- Nothing is put behind an operation on its record that was sent after its answer. Operations that
+  overlap may go in either order, whichever was sent first.
+- Every answer fits the final order. A profile fits if its fields can all have had the values shown
+  at one moment while it waited, and it shows no field that it doesn't cover.
 
-**Only tested:** that every operation is answered once the faults are mended, or while a majority is
-up on a network that's only slow, that an update is quick when it can be, that it takes 30 ms at
-most on a sound network with the absent excused, that a profile takes 20 ms and no place in a field,
-and when a leader is replaced. The tests play over two thousand storms of crashes, splits, loss,
-delay and repeats, and a separate model searches for an order that explains every answer. The
-simulated network, scenario files, the printed timeline with its sorting of a profile's fields, the
-random mix, when a run ends and how memory grows are only tested too.
+It's proved that an audit which finds nothing means all this of the calls and orders that it was
+given, and that the exit code is 1 if any audit finds something. That every recovery is audited,
+with the right calls and orders, and that the summary prints the findings, is tested by harming a
+run on purpose. The audit also finds a profile that shows an earlier state than one taken before it,
+which is only tested.
+
+**Only tested:**
+- Every operation is answered once the faults are mended, or while a majority is up on a network
+  that's only slow.
+- An update is quick when it can be.
+- On a sound network, with the leader and a majority up and the rest excused, an update takes 30 ms
+  at most. That isn't always so just after a restart or a `heal`, when it can take 50 (REVIEWS.md).
+- A profile takes 20 ms, and no place in a field.
+- A record's memory grows in step with its notes and reads. A follower with a long lag can still
+  make a run take gigabytes (REVIEWS.md).
+- When a leader is replaced, and when a run ends.
+- The simulated network, scenario files, the random mix, and the printed timeline with its sorting
+  of a profile's fields.
+
+The tests play over two thousand storms of crashes, splits, loss, delay and repeats, and a separate
+model searches for an order that explains every answer.
 
 ## Where things are
 
