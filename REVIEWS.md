@@ -65,3 +65,66 @@ happens to notes sent from 501 to 510 ms. The limit is also missed with no resta
 
 A late-hearing leader and each record's own order behave as NOTES.md says, and the owner has settled
 both. No scenario can wipe a disk, crash a sender or reuse an id, so I didn't try those.
+
+## 2027-01-09, of 24a5b80
+
+A second review of the same code, which looked where the first didn't. Two more bugs, both of
+running time. I saw no wrong answer, lost update or panic. Bugs 1 and 2 above are still open.
+
+**Tried:**
+- 30,000 drawn scenarios on 1 to 21 replicas that are never mended. They end with a bare majority in
+  touch, on a network that's still slow. Every operation was answered, and the audit passed.
+- A checker of my own on those timelines. Each ordering has a cause on its own record (rule 6), no
+  quick update vanishes, and the times, counts, medians and `Still unordered` fit the timeline.
+- Time and memory of three large workloads under 14 faults each, such as a leader that's cut off or
+  hears late, heavy jitter, and outages that begin once the logs are long.
+- The costs that README.md gives for its table, `random`, `--profiles` and an idle day. They hold.
+- The options' limits, extreme seeds, a full or closed output, a link, the program piped into
+  itself, and notes in other scripts.
+
+### Bug 3: ten idle minutes without a majority take a minute and a half
+
+The power fails after the last answer. Two replicas come back at once, and the rest ten minutes on.
+
+    { tmp/main random --operations 20000 --failures 0 --print-scenario
+      printf '210000 crash r%s\n' 0 1 2 3 4
+      printf '211000 restart r0\n211000 restart r1\n810000 restart all\n'
+    } | tmp/main run - --summary
+
+**Right:** under a second. With `restart r2` in place of `restart r1` it takes 0.3 s, or 0.5 s for
+an outage of an hour. The outage that README.md gives and the owner accepted is one in which
+operations pile up, and here none is waiting. It gives idle time as 3 seconds for a whole day.
+
+**Seen:** 92 s, with the right answers. An outage of 20 minutes takes 180 s, and half the operations
+take 35 s. It's as slow if the steps from `printf` are `210000 crash r4`, `210000 split r0 r1`,
+`210000 crash r0`, `211000 restart r0` and `810000 restart all`. Unlike bug 1, it needs no lag, and
+memory stays near 105 MB.
+
+### Bug 4: a leader that hears late makes a busy record over 30 times slower
+
+    { echo '0 lag r0 3000'
+      seq 0 15999 | awk '{ print 40 * $1, "note amina aphids in plot", $1
+                           print 40 * $1 + 20, "read amina notes" }'
+      echo '700000 heal'
+    } | tmp/main run - --summary
+
+**Right:** seconds. README.md gives 2 s for these operations, and the lag is NOTES.md's own example.
+With the same lag, 20,000 random operations take 10 s. The owner accepted that each answer replays
+its log, and that waiting senders ask again, but at 10 s and 15 s, and not the two multiplied.
+
+**Seen:** 67 s, with the right answers. README.md's 50,000 sets with a read after each take 11 s
+without the lag. With it, I stopped the run after 7½ minutes.
+
+### For the owner to decide
+
+- **A large cluster can end unanswered with a majority up.** With `--replicas 255` and r0 to r126
+  crashed, a note needs 10,180 ms, so the run ends at 5,000 without it. NOTES.md allows it.
+- **A receipt's place counts reads too.** After one note and two reads, the next note is filed at
+  place 3, so its sender can tell how often the record was read. NOTES.md says that isn't stored
+  data.
+- **A file whose lines end in a bare CR is read as one line,** with no warning. If it begins with a
+  note, the other steps become that note's text. If it begins with a comment, nothing is played, and
+  the run says that no rule was broken.
+- **A note isn't always shown as it was written.** Tabs and runs of spaces become one space, and the
+  right-to-left mark that Arabic or Hebrew text may hold is printed as U+FFFD. Neither README.md nor
+  NOTES.md says so.
