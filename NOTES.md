@@ -27,6 +27,7 @@
 11. A profile takes no place in any field.
 12. No sender waits out the quick path's 30 ms for excused replicas alone.
 13. Excusing changes nothing in a scenario with no `excuse`, or in a random run, which draws none.
+14. An idle outage costs about what other idle time does, whichever replicas are up or in touch.
 
 ## Other rules
 - **Each record has its own order.** The spec leaves an update unordered until a question that it
@@ -74,6 +75,7 @@
   half name some of `crop`, `town` and `phone`, which is never set.
 - A leader sends a heartbeat every 20 ms. A replica that has missed four complains, and moves to the
   next view once enough others to make a majority have replied that they miss the leader too.
+  After a second of silence, a cluster of more than five takes turns, about five at each heartbeat.
 - A sender that's waiting for the leader asks again every 60 ms, counted from when it first asked.
 - A leader that restarts doesn't resume, even if it was still gathering reports. It calls for the
   next view.

@@ -23,8 +23,9 @@ pub type PeerMessage =
   | report(Report)      // the reply to a heartbeat, until the view has started
   | start(logs: Map<Key, List<Operation>>)
 
-// All that a replica stores, and the last view in which it stored any of it.
-pub data Report { active_view: View, records: Map<Key, Record> }
+// All that a replica stores, and the last view in which it stored any of it. Copies of a
+// report share the records.
+pub data Report { active_view: View, records: Frozen<Map<Key, Record>> }
 
 pub type ToSender = filed(by: ReplicaId, Filing) | answered(view: View, Answer)
 

@@ -33,6 +33,7 @@ pub type Replica {
   role: Role,
   quiet_beats: Size = 0,             // since it last heard from the leader
   agreeing: Set<ReplicaId> = Set(),  // the others that have missed the leader in this silence
+  last_report: Report? = none,       // kept between views, when nothing that it stores can change
 
   // Where it works out each record's answers. No answer depends on what's left here, but it's kept
   // from view to view so that they all share their notes.
@@ -53,6 +54,7 @@ pub type Replica {
   claim (@role is :following | :leading(_)) == (@active_view == @view)
   claim (@role is :leading(_) | :gathering(_)) == (@cluster.leader_of(@view) == @id)
   claim if @role is :leading(progress) { progress.cluster == @cluster and progress.leader == @id }
+  claim if @last_report is some(report) { not @is_active() and @is_shown_by(report) }
   // No update is filed among the profiles.
   claim every farmer: Text { @record(:profiles(farmer)).arrivals.is_empty() }
   // A leader can find all of a farmer's fields.

@@ -5,6 +5,10 @@ part of replica
 
 const beats_before_complaint = 4
 
+// In a silence that's longer than this, the replicas complain in turn, so many at each beat.
+const beats_before_turns = 50
+const complaints_per_beat = 5
+
 // Forgets all that a crash loses. A leader has lost track of its followers, so it stands down.
 pub fn Replica.restart(edit self, edit out: Outbox) {
   claim (old self).can_become(self, none, sent_since(old out, out))
@@ -25,16 +29,31 @@ fn Replica.trust_leader(edit self) {
 
 fn Replica.answer_heartbeat(edit self, leader: ReplicaId, edit out: Outbox) {
   @trust_leader()
-  @send(leader, if @role is :joining { :report(@report()) } else { :alive }, edit out)
+  if @role is :joining {
+    report = @last_report else @report()
+    @last_report = report
+    @send(leader, :report(report), edit out)
+  } else {
+    @send(leader, :alive, edit out)
+  }
 }
 
-fn Replica.report(self) -> Report { Report { active_view: @active_view, records: @records } }
+fn Replica.report(self) -> Report {
+  Report { active_view: @active_view, records: Frozen.of(@records) }
+}
 
 fn Replica.misses_leader(self) -> Bool { @quiet_beats >= beats_before_complaint }
 
 fn Replica.wait_for_leader(edit self, edit out: Outbox) {
   @quiet_beats += 1
-  if @misses_leader() { @broadcast(:complaint(@silence), edit out) }
+  if @misses_leader() and @has_turn_to_complain() { @broadcast(:complaint(@silence), edit out) }
+}
+
+// A complaint goes to everyone. If all made one at each beat, an outage would cost the square of
+// the cluster's size, and one that gets a majority is enough.
+fn Replica.has_turn_to_complain(self) -> Bool {
+  turns = Int(@cluster.size).ceil_div(complaints_per_beat)
+  @quiet_beats <= beats_before_turns or (@quiet_beats + @id) % turns == 0
 }
 
 // It takes a majority to move on, so that one replica that's cut off can't unseat a working leader.
@@ -217,6 +236,7 @@ fn Replica.start_view(edit self, logs: Map<Key, List<Operation>>, take role: Rol
 
   @records = Map.of_pairs(logs.map((key, log) => (key, Record(log))))
   @active_view = @view
+  @last_report = none
   @cuts = if role is :leading(_) { Cuts(logs) } else { Cuts() }
   @waits = Waits()
   @role = role

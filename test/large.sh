@@ -67,6 +67,13 @@ echo '3000 restart all' >> in
 expect_text '10000 SLOW'
 expect_all_answered
 
+# The power fails after the last answer, and for an hour only the next leader and one other are up.
+"$PROGRAM" random --operations 20000 --failures 0 --print-scenario > in
+printf '210000 crash r%s\n' 0 1 2 3 4 >> in
+printf '211000 restart r0\n211000 restart r1\n3810000 restart all\n3810000 read amina notes\n' >> in
+"$PROGRAM" run in --summary > out
+expect_all_answered
+
 # 50,000 updates go ahead without two replicas that are away.
 printf '0 crash r3\n0 crash r4\n0 excuse r3 r4\n' > in
 seq 50000 | awk '{ print $1, "set farmer" $1 % 1000, "crop", $1 }' >> in
