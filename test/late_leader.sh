@@ -1,0 +1,26 @@
+#!/bin/bash
+# What a leader that hears late adds to a run's time. Scripts run side by side, so this goes by
+# processor time and not by the clock.
+set -eu
+
+# Prints how many milliseconds the scenario in the file $1 took to play.
+time_run() {
+  TIMEFORMAT=%3U
+  { time "$PROGRAM" run "$1" --summary > out; } 2> took || exit 1
+  if grep -q 'Unanswered when the run ended' out; then cut -c 1-200 out >&2; exit 1; fi
+  echo $((10#$(tr -dc 0-9 < took)))
+}
+
+# With `lag r0 $2`, the scenario in the file `prompt` takes at most $1 times the $3 ms that it did.
+expect_factor() {
+  last_step=$(tail -n 1 prompt | cut -d ' ' -f 1)
+  { echo "0 lag r0 $2"; cat prompt; echo "$((last_step + 60000)) heal"; } > late
+  late_ms=$(time_run late)
+  echo "$(tail -n 1 prompt): $late_ms ms with a lag of $2, and $3 ms without"
+  [ "$late_ms" -le $(($1 * $3)) ]
+}
+
+seq 0 15999 | awk '{ print 40 * $1, "note amina aphids in plot", $1
+                     print 40 * $1 + 20, "read amina notes" }' > prompt
+prompt_ms=$(time_run prompt)
+expect_factor 10 3000 "$prompt_ms"
