@@ -62,6 +62,8 @@
   slow updates at once, a long outage and idle time are accepted.
 - A record's memory grows in step with its notes and reads. 16,000 notes with a read after each, or
   50,000 with a read after every tenth, run in 500 MB at most.
+- A leader that hears 3 s late makes those 16,000 notes, or 50,000 sets with a read after each, take
+  at most ten times as long.
 - A profile is answered whenever a read would be. Each field is stored and sent again on its own,
   as it is for a read, so the majority needn't be the same for each, and on a network that loses
   packets a profile waits for its slowest field.

@@ -142,20 +142,6 @@ pub spec fn reflects(answer: Answer, earlier: [Operation], request: Request) -> 
   }
 }
 
-// What a field holds after these operations on it.
-pub fn value_of(operations: [Operation]) -> Text? {
-  claim result == value_after(operations)
-
-  var contents = Contents {}
-  for done, operation in operations {
-    invariant contents.value == value_after(operations[..done])
-
-    contents.apply(operation.request)
-  }
-
-  contents.value
-}
-
 // The answer to `request` if it's ordered just after `earlier`, which are on the same record.
 //
 // It's worked out afresh in `contents`. What that held before can't change the answer, but lets it

@@ -125,7 +125,7 @@ fn Replica.log_profile(edit self, operation: Operation, farmer: Text, take cut: 
 }
 
 fn Replica.answer_profiles(edit self, slots: [Slot], edit out: Outbox) {
-  claim identical(self, Replica { ..old self, waits: @waits })
+  claim identical(self, Replica { ..old self, answers: @answers, waits: @waits })
   claim @sent_truly(old out, out)
 
   for slot in slots { @answer_profile(slot, edit out) }
@@ -133,7 +133,7 @@ fn Replica.answer_profiles(edit self, slots: [Slot], edit out: Outbox) {
 
 // Answers if a majority has stored the profile and all that it shows, and otherwise waits for that.
 fn Replica.answer_profile(edit self, slot: Slot, edit out: Outbox) {
-  claim identical(self, Replica { ..old self, waits: @waits })
+  claim identical(self, Replica { ..old self, answers: @answers, waits: @waits })
   claim @sent_truly(old out, out)
 
   operation = @records[:profiles(slot.farmer)].log[slot.position]
@@ -174,7 +174,8 @@ fn Replica.is_met(self, need: Need) -> Bool {
   need.size <= progress.committed(need.key, @records[need.key].log.size)
 }
 
-fn Replica.fields_at(self, slot: Slot, names: [Text]) -> Fields {
+fn Replica.fields_at(edit self, slot: Slot, names: [Text]) -> Fields {
+  claim identical(self, Replica { ..old self, answers: @answers })
   claim every name in names {
     @cut(slot, name) <= @record(:field(slot.farmer, name)).log.size
   }
@@ -185,6 +186,7 @@ fn Replica.fields_at(self, slot: Slot, names: [Text]) -> Fields {
 
   var fields = Fields()
   for done, name in names {
+    invariant identical(self, Replica { ..old self, answers: @answers })
     invariant every earlier in names[..done] {
       @cut(slot, earlier) <= @record(:field(slot.farmer, earlier)).log.size
     }
@@ -194,8 +196,10 @@ fn Replica.fields_at(self, slot: Slot, names: [Text]) -> Fields {
         == if names[..done].has(other) { value_after(@shown(slot, other)) } else { none }
     }
 
-    log = @records[:field(slot.farmer, name)].log
-    if value_of(log[..@cuts.size(slot, name)]) is some(value) { fields[name] = value }
+    key = Key.field(slot.farmer, name)
+    edit answers = @answers.get_or_insert_by(key, () => Answers())
+    read = answers.at(@records[key].log, @cuts.size(slot, name), :read_field(slot.farmer, name))
+    if read is :value(some(value)) { fields[name] = value }
   }
 
   fields

@@ -187,7 +187,7 @@ spec fn Replica.only_called_out(self, was: Outbox, now: Outbox) -> Bool {
 spec fn Replica.only_commits_in(self, later: Replica) -> Bool {
   if @role is not :leading(_) { return identical(later, self) }
 
-  identical(later, Replica { ..self, role: later.role, scratch: later.scratch, waits: later.waits })
+  identical(later, Replica { ..self, role: later.role, answers: later.answers, waits: later.waits })
     and every key: Key {
       every size in 0..=@record(key).log.size {
         if @has_committed(key, size) { later.has_committed(key, size) }

@@ -2,10 +2,8 @@
 // beats, and puts what it sends in an outbox.
 part profiles, view_change, promises
 
-import ./advice {
-  Answer, Contents, Fields, Id, Key, Operation, Update, answer_after, asks_for, value_after,
-  reflects, value_of,
-}
+import ./advice { Answer, Fields, Id, Key, Operation, Update, asks_for, value_after, reflects }
+import ./answers { Answers }
 import ./cuts { Cut, Cuts, Slot }
 import ./progress { Progress }
 import ./protocol { Decision, Outbox, Packet, PeerMessage, Report, Silence, ToReplica }
@@ -35,9 +33,8 @@ pub type Replica {
   agreeing: Set<ReplicaId> = Set(),  // the others that have missed the leader in this silence
   last_report: Report? = none,       // kept between views, when nothing that it stores can change
 
-  // Where it works out each record's answers. No answer depends on what's left here, but it's kept
-  // from view to view so that they all share their notes.
-  scratch: Map<Key, Contents> = Map(),
+  // What it has worked out from each record's log in this view.
+  answers: Map<Key, Answers> = Map(),
 
   // What it needs to answer profiles while it leads. Both begin afresh in each view.
   cuts: Cuts = Cuts(),
@@ -55,6 +52,7 @@ pub type Replica {
   claim (@role is :leading(_) | :gathering(_)) == (@cluster.leader_of(@view) == @id)
   claim if @role is :leading(progress) { progress.cluster == @cluster and progress.leader == @id }
   claim if @last_report is some(report) { not @is_active() and @is_shown_by(report) }
+  claim every key, answers in @answers { answers.fit(@record(key).log) }
   // No update is filed among the profiles.
   claim every farmer: Text { @record(:profiles(farmer)).arrivals.is_empty() }
   // A leader can find all of a farmer's fields.
@@ -263,8 +261,7 @@ fn Replica.answer_committed(edit self, key: Key, first: Size, edit out: Outbox) 
 
     operation = log[position]
     if progress.settle(operation.id) {
-      edit contents = @scratch.get_or_insert(key, Contents {})
-      answer = answer_after(log[..position], operation.request, edit contents)
+      answer = @answers.get_or_insert_by(key, () => Answers()).at(log, position, operation.request)
       prove (old self).can_answer(key, position, operation.id, answer)
       out.packets.push(:to_sender(operation.id, :answered(@view, answer)))
     }

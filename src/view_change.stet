@@ -239,6 +239,7 @@ fn Replica.start_view(edit self, logs: Map<Key, List<Operation>>, take role: Rol
   @last_report = none
   @cuts = if role is :leading(_) { Cuts(logs) } else { Cuts() }
   @waits = Waits()
+  for _, edit answers in @answers { answers.forget() }
   @role = role
 }
 

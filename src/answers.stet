@@ -1,0 +1,56 @@
+// The answers that a leader has worked out from one record's log. Each takes a replay of the log,
+// and a leader that hears late is asked for the same one many times.
+import ./advice { Answer, Contents, Operation, Request, answer_after, reflects }
+
+// A request, and how many of the log's entries are ahead of it.
+data Question { position: Size, request: Request }
+
+pub type Answers {
+  known: Map<Question, Answer> = Map(),
+
+  // Where it works them out. No answer depends on what's left here, but it's kept from view to view
+  // so that they all share their notes.
+  scratch: Contents = Contents {},
+
+  // The log that they came from, which only the claims read.
+  log: ProofOnly<List<Operation>> = proof_only([]),
+}
+  claim every question, answer in @known {
+    question.position <= @log.size and reflects(answer, @log[..question.position], question.request)
+  }
+
+// Whether they're all true of this log.
+pub spec fn Answers.fit(self, log: [Operation]) -> Bool { @log.is_prefix_of(log) }
+
+pub spec fn Answers.are_forgotten(self) -> Bool { @log.is_empty() }
+
+pub fn Answers.new() -> Answers {
+  claim result.are_forgotten()
+
+  Answers {}
+}
+
+// For a new view, whose log may differ.
+pub fn Answers.forget(edit self) {
+  claim @are_forgotten()
+
+  @known.clear()
+  @log = proof_only([])
+}
+
+// The answer to `request`, if it's ordered just after the first `position` entries of the log.
+pub fn Answers.at(edit self, log: [Operation], position: Size, request: Request) -> Answer {
+  require position <= log.size and request is not :profile(_, _)
+  proved require @fit(log)
+  claim reflects(result, log[..position], request) and @fit(log)
+
+  if not request.reveals_data() { return :receipt }
+
+  question = Question { position, request }
+  if @known.get(question) is some(answer) { return answer }
+
+  answer = answer_after(log[..position], request, edit @scratch)
+  @log = proof_only(log)
+  @known[question] = answer
+  answer
+}
