@@ -325,3 +325,40 @@ test "with every replica excused, a sender goes ahead after one round trip, even
   expect times_asked("{all_excused}\n0 crash r0\n0 crash r1\n{three_down}\n0 note amina rust")
     == [15, 75, 135, 195]
 }
+
+// How many operations a packet has copies of. Reports share theirs, which idle.tests sees to.
+fn load_of(packet: Packet) -> Int {
+  match packet {
+    :to_replica(_, :offer(_) | :order(_)) => 1
+    :to_replica(_, :peer(_, _, :append(_, _, operations))) => operations.size
+    :to_replica(_, :peer(_, _, :start(logs))) => logs.values().sum(log => log.size)
+    else => 0
+  }
+}
+
+// The most copies of operations that are on their way at once, at any tenth of a second.
+fn peak_load(script: Str, size: u8 = 5) -> Int {
+  cluster = Cluster { size }
+  var simulation = Simulation(cluster, scenario.parse(script, cluster), 1), peak = 0, looked_at = 0
+  while simulation.advance() {
+    if simulation.now < looked_at + 100 { continue }
+
+    looked_at = simulation.now
+    load = simulation.queue.unordered().sum(next => {
+      if next.task is :deliver(packet) { load_of(packet) } else { 0 }
+    })
+
+    peak = max(peak, load)
+  }
+
+  simulation.finish()
+  expect simulation.history.violations == [] and simulation.senders.is_empty()
+  peak
+}
+
+test "a slow follower isn't sent the logs again at every beat" {
+  busy =
+    List.filled_by(50, i => "{40 * i} note amina {i}\n{40 * i + 20} read amina notes\n").join("")
+  script = each("{busy}2000 lag r4 5000\n2000 crash leader\n", "0 lag r4 5000\n{busy}")
+  expect peak_load("{script}15000 heal") <= 10 * 100
+}
