@@ -1,8 +1,10 @@
+import random
 import ./advice { Answer }
 import ./audit { Violation }
 import ./helpers { note, notes_answer, profile_answer }
 import ./scenario
 import ./sender { Outcome, Route }
+import ./workload
 
 fn play(script: Str, size: u8 = 5) -> History {
   cluster = Cluster { size }
@@ -361,4 +363,41 @@ test "a slow follower isn't sent the logs again at every beat" {
     List.filled_by(50, i => "{40 * i} note amina {i}\n{40 * i + 20} read amina notes\n").join("")
   script = each("{busy}2000 lag r4 5000\n2000 crash leader\n", "0 lag r4 5000\n{busy}")
   expect peak_load("{script}15000 heal") <= 10 * 100
+}
+
+// Any replicas are slow, whether they lead, follow, or are needed for the majority. The lags begin
+// before, among or after the operations, and are mended once the slowest could have answered.
+fn check_slow_replicas(size: u8, seed: Int) {
+  var rng = random.stream(seed, 3), faults = List<(Int, Text)>()
+  for _ in 0..rng.between(1, 5) {
+    fault = match rng.below(6) {
+      0 => "crash leader"
+      1 => "crash r{rng.below(size)}"
+      else => "lag r{rng.below(size)} {rng.below(8000)}"
+    }
+
+    faults.push((rng.below(2) * rng.below(600), fault))
+  }
+
+  operations = 40
+  mix = workload.generate(Cluster { size }, operations, 0, seed)
+  steps = faults + mix.map(step => (Int(step.at), scenario.action_text(step.action)))
+  var script = steps.sorted_by(step => step.0).map(((at, action)) => "{at} {action}\n").join("")
+  for id in 0..size { script.add("20000 lag r{id} 0\n20000 restart r{id}\n") }
+
+  peak = peak_load(script, size)
+  if peak > 20 * operations * Int(size) { panic("seed {seed}: {peak} were on their way") }
+}
+
+test "with fixed slow replicas, only a few copies of each operation are ever on their way" {
+  set_time_limit(120s)
+  size: u8 = each(2, 3, 5)
+  for seed in 0..25 { check_slow_replicas(size, seed) }
+}
+
+test "with any slow replicas, only a few copies of each operation are ever on their way" (
+  seed: Int,
+) {
+  set_time_limit(120s)
+  check_slow_replicas(3, seed)
 }
