@@ -1,6 +1,8 @@
 import ./helpers { note }
 
-fn between(from: ReplicaId, to: ReplicaId) -> Packet { :to_replica(to, :peer(from, 0, :heartbeat)) }
+fn between(from: ReplicaId, to: ReplicaId) -> Packet {
+  :to_replica(to, :peer(from, 0, :heartbeat(0)))
+}
 
 test "a split only stops packets between its two sides, until it heals" {
   var network = Network(1)

@@ -128,7 +128,7 @@ pub spec fn log_in(logs: Map<Key, List<Operation>>, key: Key) -> [Operation] {
 // Whether a message to another replica tells the truth about this one.
 pub spec fn Replica.means(self, view: View, message: PeerMessage) -> Bool {
   match message {
-    :heartbeat | :alive | :complaint(_) | :agreement(_) | :moved_on => true
+    :heartbeat(_) | :alive(_) | :complaint(_) | :agreement(_) | :moved_on => true
     :append(key, position, operations) => view == @view
       and @is_active()
       and @leads(view)
@@ -137,7 +137,7 @@ pub spec fn Replica.means(self, view: View, message: PeerMessage) -> Bool {
     :stored(sizes) => view == @view
       and @is_active()
       and every entry in sizes { entry.1 <= @record(entry.0).log.size }
-    :report(report) => view == @view and not @is_active() and @is_shown_by(report)
+    :report(_, report) => view == @view and not @is_active() and @is_shown_by(report)
     :start(logs) => view == @view
       and @is_active()
       and @leads(view)
@@ -179,7 +179,7 @@ spec fn Replica.only_called_out(self, was: Outbox, now: Outbox) -> Bool {
   only_adds(
     was,
     now,
-    packet => packet is :to_replica(_, :peer(from, _, :heartbeat)) and from == @id,
+    packet => packet is :to_replica(_, :peer(from, _, :heartbeat(_))) and from == @id,
   )
 }
 
@@ -319,7 +319,7 @@ pub spec fn Replica.gathered_only(self, input: ToReplica?, later: Replica) -> Bo
       later.view > @view and @is_shown_by(report)
     } else {
       is_from(from, input)
-        and said_in(later.view, input) is some(:report(sent))
+        and said_in(later.view, input) is some(:report(_, sent))
         and identical(sent, report)
     }
   }

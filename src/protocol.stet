@@ -1,5 +1,6 @@
 // The messages that replicas and senders exchange. Any of them may be lost, repeated or delayed.
 import ./advice { Answer, Id, Key, Operation, Update }
+import ./pacing { Beat }
 import ./quorum { Filing, ReplicaId, View }
 import ./record { Record }
 
@@ -13,14 +14,14 @@ pub type ToReplica =
 pub type Silence = Size
 
 pub type PeerMessage =
-  | heartbeat
-  | alive  // a follower's reply to a heartbeat
+  | heartbeat(Beat)
+  | alive(Beat)  // a follower's reply to a heartbeat
   | append(key: Key, position: Size, operations: List<Operation>)
   | stored(log_sizes: List<(Key, Size)>)
-  | complaint(Silence)  // the leader has gone quiet
-  | agreement(Silence)  // the reply to a complaint, from a replica that misses the leader too
-  | moved_on            // a majority agreed, and the sender has left the last view
-  | report(Report)      // the reply to a heartbeat, until the view has started
+  | complaint(Silence)    // the leader has gone quiet
+  | agreement(Silence)    // the reply to a complaint, from a replica that misses the leader too
+  | moved_on              // a majority agreed, and the sender has left the last view
+  | report(Beat, Report)  // the reply to a heartbeat, until the view has started
   | start(logs: Map<Key, List<Operation>>)
 
 // All that a replica stores, and the last view in which it stored any of it. Copies of a

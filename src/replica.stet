@@ -5,6 +5,7 @@ part profiles, view_change, promises
 import ./advice { Answer, Fields, Id, Key, Operation, Update, asks_for, value_after, reflects }
 import ./answers { Answers }
 import ./cuts { Cut, Cuts, Slot }
+import ./pacing { Beat, Pacer }
 import ./progress { Progress }
 import ./protocol { Decision, Outbox, Packet, PeerMessage, Report, Silence, ToReplica }
 import ./quorum { Cluster, Filing, Place, ReplicaId, View }
@@ -39,6 +40,9 @@ pub type Replica {
   // What it needs to answer profiles while it leads. Both begin afresh in each view.
   cuts: Cuts = Cuts(),
   waits: Waits = Waits(),
+
+  // How it spaces out its repeats while it leads. It begins afresh in each view too.
+  pacer: Pacer = Pacer(),
 
   // The reports that it last took over with, which only the claims read.
   started_from: ProofOnly<Map<ReplicaId, Report>> = proof_only(Map()),
@@ -104,7 +108,10 @@ pub fn Replica.beat(edit self, edit out: Outbox) {
   claim @sent_truly(old out, out)
 
   match @role {
-    :leading(_) | :gathering(_) => @broadcast(:heartbeat, edit out)
+    :leading(_) | :gathering(_) => {
+      @pacer.tick()
+      @broadcast(:heartbeat(@pacer.beat), edit out)
+    }
     :following | :joining => @wait_for_leader(edit out)
   }
 }
@@ -115,14 +122,18 @@ fn Replica.hear(edit self, from: ReplicaId, message: PeerMessage, edit out: Outb
   claim @sent_truly(old out, out)
 
   match message {
-    :heartbeat => @answer_heartbeat(from, edit out)
-    :alive => @resend_missing(from, edit out)
+    :heartbeat(beat) => @answer_heartbeat(from, beat, edit out)
+    :alive(beat) => @resend_missing(from, beat, edit out)
     :append(key, position, operations) => @append(key, position, operations, edit out)
     :stored(log_sizes) => @confirm_all(from, log_sizes, edit out)
     :complaint(silence) => if @misses_leader() { @send(from, :agreement(silence), edit out) }
     :agreement(silence) => @count_agreement(from, silence, edit out)
     :moved_on => {}  // Its view is all that it has to say.
-    :report(report) => @collect_report(from, report, edit out)
+    :report(beat, report) => if @role is :leading(_) {
+      @resend_start(from, beat, edit out)
+    } else {
+      @collect_report(from, report, edit out)
+    }
     :start(logs) => @follow(logs, edit out)
   }
 }
@@ -268,10 +279,14 @@ fn Replica.answer_committed(edit self, key: Key, first: Size, edit out: Outbox) 
   }
 }
 
-fn Replica.resend_missing(self, follower: ReplicaId, edit out: Outbox) {
+fn Replica.resend_missing(edit self, follower: ReplicaId, answered: Beat, edit out: Outbox) {
+  claim identical(self, Replica { ..old self, pacer: @pacer })
   claim @sent_truly(old out, out)
 
   :leading(progress) = @role else return
+  if progress.lagging_logs(follower).is_empty() { return }
+  if not @pacer.try_repeat(follower, answered) { return }
+
   for key, stored in progress.lagging_logs(follower) {
     @send(follower, :append(key, stored, copy @records[key].log[stored..]), edit out)
   }

@@ -152,7 +152,7 @@ test "if the next in turn is down too, the one after takes over" {
 
 test "a replica files nothing between views" {
   var bench = Bench { ..Bench(), cut_off: [2] }
-  bench.tell([2], :peer(1, 1, :heartbeat))
+  bench.tell([2], :peer(1, 1, :heartbeat(0)))
   bench.tell([2], :offer(note(1)))
   expect bench.replies.is_empty()
 }
@@ -195,7 +195,7 @@ test "a new leader doesn't vouch for a recovered update until a majority stores 
   var bench = Bench { ..Bench(), cut_off: [1] }
   bench.tell([1, 2, 3], :offer(note(1)))
   for id in [2, 3] {
-    bench.tell([1], :peer(id, 1, :report(bench.replicas[id].report())))
+    bench.tell([1], :peer(id, 1, :report(0, bench.replicas[id].report())))
   }
 
   bench.tell([1], :order(note(1)))
@@ -221,7 +221,7 @@ test "a follower doesn't store an append from an earlier view" {
 test "a leader doesn't count what was stored in an earlier view" {
   var bench = Bench()
   for id in [1, 2] {
-    bench.tell([0], :peer(id, 5, :report(bench.replicas[id].report())))
+    bench.tell([0], :peer(id, 5, :report(0, bench.replicas[id].report())))
   }
 
   bench.cut_off = [0]
@@ -240,11 +240,11 @@ test "a gathering leader doesn't count a report for an earlier view" {
   bench.tell([0, 2, 3, 4], :offer(note(1)))
   bench.tell([1], :peer(2, 6, :complaint(0)))
 
-  for id in [2, 3] { bench.tell([1], :peer(id, 1, :report(empty))) }
+  for id in [2, 3] { bench.tell([1], :peer(id, 1, :report(0, empty))) }
   expect bench.replicas[1].role is :gathering(_)
 
   for id in [2, 3] {
-    bench.tell([1], :peer(id, 6, :report(bench.replicas[id].report())))
+    bench.tell([1], :peer(id, 6, :report(0, bench.replicas[id].report())))
   }
 
   expect bench.log(1) == [1]
@@ -253,7 +253,7 @@ test "a gathering leader doesn't count a report for an earlier view" {
 test "a replica doesn't join a view from the start of an earlier one" {
   var bench = Bench { ..Bench(), cut_off: [3] }
   bench.tell([3], :offer(note(1)))
-  bench.tell([3], :peer(2, 2, :heartbeat))
+  bench.tell([3], :peer(2, 2, :heartbeat(0)))
   bench.tell([3], :peer(1, 1, :start(Map())))
   expect bench.replicas[3].role is :joining
   expect bench.replicas[3].records[notes_key()].arrivals.has(1)
@@ -261,11 +261,11 @@ test "a replica doesn't join a view from the start of an earlier one" {
 
 test "a leader that restarts while it gathers reports calls for the next view" {
   var bench = Bench { ..Bench(), cut_off: [1] }, out = Outbox {}
-  bench.tell([1], :peer(2, 1, :report(bench.replicas[2].report())))
+  bench.tell([1], :peer(2, 1, :report(0, bench.replicas[2].report())))
   bench.replicas[1].restart(edit out)
   expect bench.replicas[1].view == 2
 
-  bench.tell([1], :peer(3, 1, :report(bench.replicas[3].report())))
+  bench.tell([1], :peer(3, 1, :report(0, bench.replicas[3].report())))
   expect bench.replicas[1].role is :joining
 }
 
@@ -296,7 +296,7 @@ test "agreement is forgotten when the leader is heard again, and in a crash" {
   first_silence = bench.replicas[1].silence
   bench.agree(first_silence, [4])
   if each(true, false) {
-    bench.tell([1], :peer(0, 0, :heartbeat))
+    bench.tell([1], :peer(0, 0, :heartbeat(0)))
   } else {
     bench.replicas[1].restart(edit out)
   }
@@ -390,7 +390,7 @@ test "a leader that leads again has forgotten its old cuts, and has to be confir
   bench.tell(everyone, :offer(set(2, "crop", "maize")))
   bench.cut_off = [0]
   for id in [1, 2] {
-    bench.tell([0], :peer(id, 5, :report(bench.replicas[id].report())))
+    bench.tell([0], :peer(id, 5, :report(0, bench.replicas[id].report())))
   }
 
   bench.replies.clear()

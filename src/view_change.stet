@@ -27,14 +27,14 @@ fn Replica.trust_leader(edit self) {
   @agreeing.clear()
 }
 
-fn Replica.answer_heartbeat(edit self, leader: ReplicaId, edit out: Outbox) {
+fn Replica.answer_heartbeat(edit self, leader: ReplicaId, beat: Beat, edit out: Outbox) {
   @trust_leader()
   if @role is :joining {
     report = @last_report else @report()
     @last_report = report
-    @send(leader, :report(report), edit out)
+    @send(leader, :report(beat, report), edit out)
   } else {
-    @send(leader, :alive, edit out)
+    @send(leader, :alive(beat), edit out)
   }
 }
 
@@ -86,7 +86,8 @@ fn Replica.enter_view(edit self, view: View, edit out: Outbox) {
   }
 
   @role = :gathering(Map())
-  @broadcast(:heartbeat, edit out)
+  @pacer = Pacer()
+  @broadcast(:heartbeat(@pacer.beat), edit out)
   @collect_report(@id, @report(), edit out)
 }
 
@@ -94,12 +95,18 @@ fn Replica.collect_report(edit self, from: ReplicaId, report: Report, edit out: 
   proved require from < @cluster.size
   claim @sent_truly(old out, out)
 
-  if @role is :leading(_) {
-    @send(from, :start(@logs()), edit out)
-  } else if edit @role is :gathering(reports) {
-    reports[from] = report
-    if reports.size >= @cluster.majority() { @take_over(copy reports, edit out) }
-  }
+  :gathering(reports) = edit @role else return
+  reports[from] = report
+  if reports.size >= @cluster.majority() { @take_over(copy reports, edit out) }
+}
+
+// For a follower that reports once the view has started.
+fn Replica.resend_start(edit self, follower: ReplicaId, answered: Beat, edit out: Outbox) {
+  proved require @role is :leading(_)
+  claim identical(self, Replica { ..old self, pacer: @pacer })
+  claim @sent_truly(old out, out)
+
+  if @pacer.try_repeat(follower, answered) { @send(follower, :start(@logs()), edit out) }
 }
 
 fn Replica.take_over(edit self, reports: Map<ReplicaId, Report>, edit out: Outbox) {
