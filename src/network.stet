@@ -42,12 +42,14 @@ pub fn Network.set(edit self, condition: Condition) {
   }
 }
 
+pub fn Network.lag_of(self, replica: ReplicaId) -> Milliseconds { @lags.get(replica) else 0 }
+
 // How long each copy of a packet takes to arrive. A lost packet has none.
 pub fn Network.delays(edit self, packet: Packet) -> List<Int> {
   if @crosses_split(packet) or @rng.below(100) < @loss { return [] }
 
   var delay = latency_ms + @rng.between(0, @jitter)
-  if packet is :to_replica(to, _) and @lags.get(to) is some(lag) { delay += lag }
+  if packet is :to_replica(to, _) { delay += @lag_of(to) }
   if @rng.below(100) < @repeat { [delay, delay + @rng.below(repeat_within_ms)] } else { [delay] }
 }
 

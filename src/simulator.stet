@@ -4,6 +4,7 @@ import ./advice { Id, Operation, Request }
 import ./audit { Orders }
 import ./history { Call, Entry, Event, Finish, History, Instant }
 import ./network { Network, latency_ms }
+import ./pacing
 import ./protocol { Outbox, Packet, ToSender }
 import ./quorum { Cluster, ReplicaId, View }
 import ./replica { Replica }
@@ -18,7 +19,13 @@ const retry_ms = 60
 // A run ends this long after the last step or answer.
 const quiet_ms = 5000
 
-type Task = perform(Action) | deliver(Packet) | beat | go_ahead(Id) | time_out(Id) | retry(Id)
+type Task =
+  | perform(Action)
+  | deliver(Packet)
+  | beat
+  | go_ahead(Id)
+  | time_out(Id)
+  | retry(Id, round: Size)
 
 // Tasks for the same millisecond run in the order that they were scheduled.
 data Scheduled { at: Int, sequence: Int, task: Task }
@@ -110,7 +117,7 @@ fn Simulation.run_task(edit self, task: Task) {
       sender.time_out()
       @send_request(id)
     }
-    :retry(id) => if @senders.has(id) { @send_request(id) }
+    :retry(id, round) => if @senders.has(id) { @send_request(id, round) }
   }
 }
 
@@ -174,13 +181,19 @@ fn Simulation.start_call(edit self, request: Request) {
   }
 }
 
-fn Simulation.send_request(edit self, id: Id) {
+// `round` is 0 the first time that a message is sent. A replica with a long lag is left out of some
+// later rounds. The lag stands in for what a real sender's connection would have measured.
+fn Simulation.send_request(edit self, id: Id, round: Size = 0) {
   message = @senders[id].message()
-  for to in 0..@replicas.size { @transmit(:to_replica(to, copy message)) }
+  for to in 0..@replicas.size {
+    spacing = pacing.spacing(@network.lag_of(to) / retry_ms)
+    if spacing == 0 or round % spacing == 0 { @transmit(:to_replica(to, copy message)) }
+  }
+
   if @senders[id].is_offering() {
     @schedule(@now + quick_timeout_ms, :time_out(id))
   } else {
-    @schedule(@now + retry_ms, :retry(id))
+    @schedule(@now + retry_ms, :retry(id, round + 1))
   }
 }
 

@@ -56,11 +56,11 @@ test "the quick path can spare one replica of five, and the slow path two" {
   expect history.route(3) is none
 }
 
-// When r0 is asked to order something in the first 200 ms, whether or not it's up to hear it.
-fn times_asked(script: Str) -> List<Int> {
+// When r0 is asked to order something before this time, whether or not it's up to hear it.
+fn times_asked(script: Str, until: Int = 200) -> List<Int> {
   cluster = Cluster { size: 5 }
   var simulation = Simulation(cluster, scenario.parse(script, cluster), 1), times = List<Int>()
-  while simulation.queue.peek() is some(next) and next.at < 200 {
+  while simulation.queue.peek() is some(next) and next.at < until {
     if next.task is :deliver(:to_replica(0, :order(_))) { times.push(next.at) }
     expect simulation.advance()
   }
@@ -74,6 +74,13 @@ test "a sender that's waiting for the leader asks again every 60 ms" {
   expect times_asked("{three_down}\n0 read amina notes") == [5, 65, 125, 185]
   expect times_asked("{three_down}\n0 note amina rust") == [35, 95, 155]
   expect times_asked("{three_down}\n0 excuse r2 r3 r4\n0 note amina rust") == [15, 75, 135, 195]
+}
+
+test "a sender asks a replica with a long lag less often, until that's mended" {
+  script = "{three_down}\n0 lag r0 1000\n0 read amina notes\n"
+  expect times_asked(script, 1800) == [1005, 1245, 1485, 1725]
+  expect times_asked("{script}100 lag r0 0", 300) == [125, 185, 245]
+  expect times_asked("{three_down}\n0 lag r4 1000\n0 read amina notes") == [5, 65, 125, 185]
 }
 
 // Replica 1 gets the second note first.
