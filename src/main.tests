@@ -342,6 +342,25 @@ test "bad input is refused before anything runs" with scenarios {
   })
 }
 
+test "a bare CR ends a line, and counts once in an error's line number" with scenarios {
+  with_tool(() => {
+    script = "# from an old editor\r0 note amina rust\r20 read amina notes\r"
+    expect run_command("run -", input: script) == success("""
+           0 ms  #1 note amina rust
+          10 ms    #1 QUICK in 10 ms -> receipt (reveals nothing, and 4 of 5 replicas filed it at place 0)
+          20 ms  #2 read amina notes
+          25 ms    r0 orders amina's notes for #2 -> [#1 #2]
+          40 ms    #2 SLOW in 20 ms -> "rust" (its answer reveals stored data)
+
+           1 QUICK  a large quorum agreed on its place  median 10 ms
+           1 SLOW   its answer reveals stored data      median 20 ms
+      """)
+
+    mixed = "0 note amina rust\r\n10 note amina blight\r\r20 note bao seed arrived\n30 crash r9\r"
+    expect run_command("run -", input: mixed) == refusal("line 5: no such replica")
+  })
+}
+
 test "too many replicas are refused with the range that's really allowed" with scenarios {
   with_tool(() => {
     expect run_command("run in --replicas 256")
