@@ -63,3 +63,45 @@ test problem_with {
   "5 excuse r4 r5"                 => :unknown_replica
   "5 excuse none r4"               => :unknown_replica
 }
+
+type Kind = note | heal | comment | spaces | empty | bad
+
+table Ending | text: Str {
+  lf         | "\n"
+  cr         | "\r"
+  cr_lf      | "\r\n"
+}
+
+test "every line is played, refused, blank or a comment, however it ends" (
+  lines: List<(Kind, Ending)>,
+  has_last_ending: Bool,
+) {
+  var text = "", steps = List<Step>(), first_bad: Int? = none
+  for index, (kind, ending) in lines {
+    text.add(match kind {
+      :note => "7 note amina bed #{index}"
+      :heal => "7 heal"
+      :comment => "# 7 heal"
+      :spaces => " \t"
+      :empty => ""
+      :bad => "7 hail"
+    })
+
+    if kind is :note {
+      steps.push(Step { at: 7, action: :ask(:note("amina", "bed #{index}")) })
+    }
+
+    if kind is :heal { steps.push(Step { at: 7, action: :network(:heal) }) }
+    if kind is :bad { first_bad = first_bad else (index + 1) }
+
+    // An LF straight after a CR wouldn't end a line of its own.
+    if text.ends_with("\r") and ending is :lf { text.add(" ") }
+    if index < lines.size - 1 or has_last_ending { text.add(ending.text) }
+  }
+
+  if first_bad is some(number) {
+    expect parse(text, five) fails BadLine { number, problem: :unknown_action }
+  } else {
+    expect parse(text, five) == steps
+  }
+}
