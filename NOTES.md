@@ -28,6 +28,7 @@
 12. No sender waits out the quick path's 30 ms for excused replicas alone.
 13. Excusing changes nothing in a scenario with no `excuse`, or in a random run, which draws none.
 14. An idle outage costs about what other idle time does, whichever replicas are up or in touch.
+15. Every line of a scenario is played, refused, blank or a comment, however it ends.
 
 ## Other rules
 - **Each record has its own order.** The spec leaves an update unordered until a question that it

@@ -59,9 +59,9 @@ if the output couldn't be written, and 141 if a pipe was closed.
 
 ## Writing a scenario
 
-Each line is a time in milliseconds and an action, and times never go down. A line that begins with
-`#` is a comment. The replicas are `r0`, `r1` and so on. There are five unless `--replicas` gives
-another number, from 1 to 255.
+Each line is a time in milliseconds and an action, and times never go down. A line ends with LF,
+CR LF or CR, in any mixture. One that begins with `#` is a comment. The replicas are `r0`, `r1` and
+so on. There are five unless `--replicas` gives another number, from 1 to 255.
 
 | Action | What it does |
 |-|-|

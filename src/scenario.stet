@@ -29,8 +29,10 @@ pub table Problem | message: Str {
 pub data BadLine { number: Int, problem: Problem }
 
 pub fn parse(text: Str, cluster: Cluster) -> List<Step> {
+  // `lines` doesn't know a bare CR.
+  with_lfs = text.replace("\r\n", "\n").replace("\r", "\n")
   var steps = List<Step>()
-  for index, line in text.lines() {
+  for index, line in with_lfs.lines() {
     if line.is_blank() or line.trim().starts_with("#") { continue }
 
     step = parse_step(line, cluster) catch problem { fail BadLine { number: index + 1, problem } }
