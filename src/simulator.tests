@@ -320,6 +320,27 @@ test "an excuse outlasts a crash, a restart and a heal, and covers what was sent
   expect history.took_ms(1) == 30
 }
 
+test "an update doesn't wait for a replica that has just come back" {
+  (size, script): (u8, Str) = each(
+    (5, "0 crash r0\n0 crash r4\n0 excuse r0 r4\n500 restart r4\n500 excuse r0\n510"),
+    (5, "0 crash r4\n0 excuse r4\n0 split r0\n200 heal\n210"),
+    (
+      7,
+      "0 crash r0\n0 crash r5\n0 crash r6\n0 excuse r0 r5 r6\n500 restart r5\n500 excuse r0 r6\n501",
+    ),
+    (7, "0 crash r5\n0 crash r6\n0 excuse r5 r6\n0 split r0\n200 heal\n201"),
+  )
+  history = play("{script} note amina rust", size)
+  expect history.took_ms(1) == 30
+  expect history.route(1) is some(:slow(:fell_back(:too_few(_))))
+}
+
+test "an update still waits for a replica that's only slow and isn't excused" {
+  history = play("0 crash r4\n0 excuse r4\n0 lag r3 10\n0 note amina rust")
+  expect history.route(1) == :quick(:same_place(4, 0))
+  expect history.took_ms(1) == 20
+}
+
 const all_excused = "0 excuse r0 r1 r2 r3 r4"
 
 test "with every replica excused, an update is still quick if it can be" {
