@@ -124,3 +124,46 @@ test "on a sound network with the absent excused, every update has its receipt w
   (size, has_questions) = (each(1..10), each(false, true))
   for seed in 0..30 { check_sound_network(size, seed, has_questions) }
 }
+
+// A minority, which may include leaders, is down or cut off, and is excused. By 1000 ms the rest
+// have a leader. Then some or all come back and are no longer excused, while updates keep coming.
+fn check_comeback(size: u8, seed: Int) {
+  var rng = random.stream(seed, 1), script = ""
+  away = rng.sample(List.filled_by(size, id => "r{id}"), rng.between(1, (size - 1) / 2))
+  cut_off = away.first_items(rng.between(0, away.size))
+  if not cut_off.is_empty() { script.add("0 split {cut_off.join(" ")}\n") }
+  for name in away[cut_off.size..] { script.add("0 crash {name}\n") }
+  script.add("0 excuse {away.join(" ")}\n")
+
+  // They may have missed an ordering too.
+  if rng.chance(0.5) { script.add("700 note amina frost\n800 read amina notes\n") }
+
+  back_at = 1000 + rng.below(20)
+  var still_away = List<Text>()
+  if rng.chance(0.7) { script.add("{back_at} heal\n") } else { still_away.extend(cut_off) }
+  for name in away[cut_off.size..] {
+    if rng.chance(0.7) { script.add("{back_at} restart {name}\n") } else { still_away.push(name) }
+  }
+
+  excused = if still_away.is_empty() { "none" } else { still_away.join(" ") }
+  script.add("{back_at} excuse {excused}\n")
+  for at in back_at..back_at + 40 { script.add("{at} {updates[rng.below(updates.size)]}\n") }
+
+  cluster = Cluster { size }
+  history = simulator.run(cluster, scenario.parse(script, cluster), 1)
+  expect history.violations == []
+  late = history.calls.filter((_, call) => not (took_ms(history, call) is some(0..=30)))
+  expect (seed, late.keys()) == (seed, [])
+}
+
+test "as fixed replicas come back, and the rest stay excused, every receipt is within 30 ms" {
+  set_time_limit(120s)
+  size: u8 = each(3, 4, 5, 6, 7, 9)
+  for seed in 0..60 { check_comeback(size, seed) }
+}
+
+test "as any replicas come back, and the rest stay excused, every receipt is within 30 ms" (
+  seed: Int,
+) {
+  check_comeback(each(3, 5, 7), seed)
+}
