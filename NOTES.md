@@ -1,11 +1,10 @@
 # Notes
 
 ## Open questions
-- **Should an excused replica's reply still count once the sender has asked the leader?** Excusing
-  is meant to keep updates quick wherever it can, and to count replies when they come. But by then
-  the leader is going to order the update, and a quick receipt for it would break rule 6. The rule
-  is kept. So with `excuse r3 r4`, `lag r3 1` and `lag r4 1`, a note is slow and takes 30 ms, where
-  with nobody excused it's quick in 11.
+- **Should senders go ahead early in a scenario that never excuses anyone?** Once every replica has
+  replied, waiting on gains nothing, but rule 13 keeps such a scenario as it is. So with three
+  replicas, `0 split r0`, `200 heal` and `210 note amina rust` takes 50 ms. If r0 was excused while it
+  was away, the note takes 30.
 
 ## Rules that must always hold
 1. An operation whose answer reveals stored data never takes the quick path.
@@ -45,14 +44,18 @@
   open while a majority is up.
 - **A sender goes ahead at the end of the millisecond** in which the last replica that isn't excused
   replies. Excused replicas' replies count until then, so their numbers make no difference. It goes
-  ahead even if the one that's missing is the leader.
+  ahead even if the one that's missing is the leader. A reply that comes once it has asked the leader
+  makes nothing quick.
+- **A replica that's between views declines an update,** and the sender doesn't wait for it. It isn't
+  counted in a reason such as "3 of 5 replicas replied in time".
 - **If every replica is excused, a sender gives them one round trip,** of 10 ms, so that its update
   is still quick on a sound network.
 - On a sound network, with the leader and a majority up and the rest excused, an update takes 10 ms
-  if it can be quick, and otherwise 30. If that majority needs a replica that has just restarted,
-  the update waits for it to catch up, as a read does.
-- A sender goes by who was excused when its update was sent. If that's nobody, it waits the whole
-  30 ms for a quick receipt, even once every replica has replied.
+  if it can be quick, and otherwise 30. That holds while others come back, if the majority doesn't
+  need them.
+- A sender goes by who was excused when its update was sent. Until the first `excuse` that names a
+  replica, it waits the whole 30 ms for a quick receipt, even once every replica has replied. After
+  a later `excuse none`, it waits for every replica's reply, and no longer.
 - The timeline shows an `excuse` as it was written, with any repeats, as it does a `split`.
 - **A leader that's heard is kept, however late it hears.** With `lag r0 3000`, r0 stays the leader
   and every question takes 6 seconds, though the other four are well.

@@ -156,6 +156,7 @@ pub spec fn Replica.stands_behind(self, packet: Packet) -> Bool {
       and filing.view == @view
       and @is_active()
       and any key: Key { @has_filed(key, id, filing.place) }
+    :to_sender(_, :declined(by)) => by == @id and not @is_active()
     :to_sender(id, :answered(view, answer)) => view == @view and any key: Key {
       any position in 0..@record(key).log.size { @can_answer(key, position, id, answer) }
     }

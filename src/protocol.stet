@@ -28,7 +28,10 @@ pub type PeerMessage =
 // report share the records.
 pub data Report { active_view: View, records: Frozen<Map<Key, Record>> }
 
-pub type ToSender = filed(by: ReplicaId, Filing) | answered(view: View, Answer)
+pub type ToSender =
+  | filed(by: ReplicaId, Filing)
+  | declined(by: ReplicaId)  // it's between views, and can't file the update
+  | answered(view: View, Answer)
 
 // Each operation has its own sender, whose address is the operation's id.
 pub type Packet = to_replica(ReplicaId, ToReplica) | to_sender(Id, ToSender)

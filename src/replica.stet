@@ -163,7 +163,10 @@ fn Replica.file(edit self, update: Update, edit out: Outbox) {
   claim @sent_truly(old out, out)
 
   // The new leader may already have this replica's report, and would never learn of the update.
-  if @role is :joining | :gathering(_) { return }
+  if @role is :joining | :gathering(_) {
+    out.packets.push(:to_sender(update.id, :declined(@id)))
+    return
+  }
 
   key = update.request.key()
   if @role is :leading(_) { @cuts.add_record(key) }

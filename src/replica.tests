@@ -150,11 +150,12 @@ test "if the next in turn is down too, the one after takes over" {
   expect bench.log(2) == [1]
 }
 
-test "a replica files nothing between views" {
+test "a replica files nothing between views, and says so" {
   var bench = Bench { ..Bench(), cut_off: [2] }
   bench.tell([2], :peer(1, 1, :heartbeat(0)))
   bench.tell([2], :offer(note(1)))
-  expect bench.replies.is_empty()
+  expect bench.replies == [(Id(1), ToSender.declined(2))]
+  expect bench.replicas[2].records.is_empty()
 }
 
 test "a repeated start doesn't wipe the arrival list" {

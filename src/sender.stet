@@ -14,7 +14,12 @@ type Phase = offering(filings: List<Filing?>) | asking_leader(SlowReason)
 pub type Sender {
   cluster: Cluster,
   pub readonly operation: Operation,
-  excused: Set<ReplicaId>,  // the replicas that it doesn't wait for
+
+  // The replicas that it doesn't wait for. If it hasn't been told who is away, it waits its whole
+  // time, whoever has replied.
+  excused: Set<ReplicaId>?,
+
+  declined: Set<ReplicaId> = Set(),  // those that said they can't file its update
   phase: Phase,
 }
   claim (@phase == :asking_leader(:reveals_data)) == @operation.request.reveals_data()
@@ -30,10 +35,11 @@ pub spec fn Sender.filing_of(self, replica: Int) -> Filing? {
 pub fn Sender.new(
   cluster: Cluster,
   take operation: Operation,
-  take excused: Set<ReplicaId> = Set(),
+  take excused: Set<ReplicaId>? = none,
 ) -> Sender {
   claim result.cluster == cluster and result.operation == operation and result.excused == excused
   claim every replica: Int { result.filing_of(replica) is none }
+  claim result.declined.is_empty()
   claim operation.request.reveals_data() or result.phase is :offering(_)
 
   phase: Phase = if operation.request.reveals_data() {
@@ -48,18 +54,17 @@ pub fn Sender.new(
 // Whether it's still on the quick path.
 pub fn Sender.is_offering(self) -> Bool { @phase is :offering(_) }
 
-// Whether it should time out early, since all but the excused have filed its update.
+// Whether it should time out early, since all but the excused have filed or declined its update.
 pub fn Sender.can_go_ahead(self) -> Bool {
   claim result
-    == (@is_offering() and not @excused.is_empty() and every replica in 0..@cluster.size {
-      @excused.has(replica) or @filing_of(replica) is not none
+    == (@is_offering() and @excused is some(away) and every replica in 0..@cluster.size {
+      away.has(replica) or @declined.has(replica) or @filing_of(replica) is not none
     })
 
   :offering(filings) = @phase else return false
-  if @excused.is_empty() { return false }
-
+  excused = @excused else return false
   for replica, filing in filings {
-    if filing is none and not @excused.has(replica) { return false }
+    if filing is none and not excused.has(replica) and not @declined.has(replica) { return false }
   }
 
   true
@@ -92,6 +97,11 @@ pub fn Sender.receive(edit self, reply: ToSender) -> Outcome? {
       or (reply is :filed(by, filing) and by == replica and @filing_of(replica) == filing)
   }
 
+  // It takes a replica to have declined just if that one has said so.
+  claim every replica: ReplicaId {
+    @declined.has(replica) == ((old @declined).has(replica) or reply == :declined(replica))
+  }
+
   // An outcome is the leader's own answer, or a receipt that those filings back.
   claim if result is some(outcome) {
     match outcome.route {
@@ -120,6 +130,10 @@ pub fn Sender.receive(edit self, reply: ToSender) -> Outcome? {
       filings[replica] = filing
       :quick(view, grounds) = @cluster.judge(filings) else return none
       Outcome { answer: :receipt, route: :quick(grounds), view }
+    }
+    :declined(replica) => {
+      @declined.add(replica)
+      none
     }
     :answered(view, answer) => {
       :asking_leader(reason) = @phase else return none

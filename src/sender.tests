@@ -48,7 +48,17 @@ test "an excused replica's reply counts until the sender has turned to the leade
   expect gone_ahead.receive(filed(4)) is none and not gone_ahead.can_go_ahead()
 }
 
-test "with nobody excused, a sender doesn't go ahead even when every replica has replied" {
+test "a sender doesn't wait for a replica that declined, and doesn't count it either" {
+  var sender = Sender(five, note(1), Set.of([4]))
+  for replica in 0..3 { _ = sender.receive(filed(replica)) }
+  expect not sender.can_go_ahead()
+  expect sender.receive(:declined(3)) is none and sender.can_go_ahead()
+
+  sender.time_out()
+  expect sender.receive(:answered(0, :receipt))?.route == :slow(:fell_back(:too_few(3)))
+}
+
+test "told of no excuse, a sender doesn't go ahead even when every replica has replied" {
   var sender = Sender(five, note(1))
   for replica in 0..5 {
     expect sender.receive(:filed(replica, Filing { view: replica % 2, place: 0 })) is none

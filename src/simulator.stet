@@ -37,7 +37,7 @@ type Simulation {
   network: Network,
   replicas: List<Replica>,
   crashed: Set<ReplicaId> = Set(),
-  excused: Set<ReplicaId> = Set(),
+  excused: Set<ReplicaId>? = none,   // none until a replica is first excused
   senders: Map<Id, Sender> = Map(),  // those that are still waiting
   queue: Heap<Scheduled> = Heap(),
   scheduled_count: Int = 0,
@@ -140,7 +140,7 @@ fn Simulation.perform(edit self, action: Action) {
     }
     :excuse(replicas) => {
       @log(:fault(action))
-      @excused = Set.of(replicas)
+      if @excused is not none or not replicas.is_empty() { @excused = Set.of(replicas) }
     }
   }
 }
@@ -165,6 +165,9 @@ fn Simulation.step_replica(edit self, id: ReplicaId, step: fn(edit Replica, edit
 }
 
 fn Simulation.transmit(edit self, packet: Packet) {
+  // No sender has a use for this yet, and it would change the luck of every later packet.
+  if @excused is none and packet is :to_sender(_, :declined(_)) { return }
+
   for delay in @network.delays(packet) { @schedule(@now + delay, :deliver(packet)) }
 }
 

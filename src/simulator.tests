@@ -335,6 +335,12 @@ test "an update doesn't wait for a replica that has just come back" {
   expect history.route(1) is some(:slow(:fell_back(:too_few(_))))
 }
 
+test "until a replica has been excused, a sender waits its whole time for one that has come back" {
+  comeback = "0 split r0\n200 heal\n210 excuse none\n210 note amina rust"
+  expect play(comeback, 3).took_ms(1) == 50
+  expect play("0 excuse r0\n{comeback}", 3).took_ms(1) == 30
+}
+
 test "an update still waits for a replica that's only slow and isn't excused" {
   history = play("0 crash r4\n0 excuse r4\n0 lag r3 10\n0 note amina rust")
   expect history.route(1) == :quick(:same_place(4, 0))
