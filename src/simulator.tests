@@ -144,6 +144,37 @@ test "a leader that's cut off doesn't answer from stale data" {
   expect history.answer(3) == :value("beans")
 }
 
+// The last read needs r4, so it has to have caught up by then.
+test "a slow follower misses nothing for being sent less" {
+  history = play("""
+    0 note amina rust
+    20 lag r4 30000
+    20 crash r0
+    200 read amina notes
+    300 note amina blight
+    70000 lag r4 0
+    70100 crash r3
+    70100 read amina notes
+    """)
+  expect history.took_ms(2) == 20 and history.took_ms(3) == 50 and history.took_ms(4) == 20
+  expect history.answer(4) == notes_answer(["rust", "blight"])
+}
+
+test "a leader that hears late takes its lag twice, however its senders repeat" {
+  history = play("0 lag r0 3000\n0 note amina rust\n4000 read amina notes\n20000 heal")
+  expect history.route(1) == :slow(:fell_back(:leader_silent))
+  expect history.took_ms(1) == 6050 and history.took_ms(2) == 6020
+}
+
+test "a cluster of any size is back at once when a long outage ends" {
+  size: u8 = each(5, 9, 25)
+  notes = List.filled_by(100, i => "0 note farmer{i} rust\n").join("")
+  crashes = List.filled_by(size, id => "100 crash r{id}\n").join("")
+  restarts = "1000 restart r0\n1000 restart r1\n60000 restart all\n"
+  history = play("{notes}{crashes}{restarts}60300 read farmer7 notes", size)
+  expect history.answer(101) == notes_answer(["rust"]) and history.took_ms(101) == 20
+}
+
 test "receipts outlive a crash of every replica" {
   size: u8 = each(1, 2, 3, 5)
   crashes = List.filled_by(size, id => "50 crash r{id}\n").join("")

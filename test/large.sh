@@ -59,6 +59,17 @@ play_busy_record() {
 play_busy_record 16000 1
 play_busy_record 50000 10
 
+# The same, and then a new leader has a slow follower.
+printf '2000000 lag r4 30000\n2000000 crash leader\n2060000 heal\n' >> in
+"$PROGRAM" run in --summary > out
+expect_all_answered
+
+# A follower is a minute behind all along.
+echo '0 lag r4 60000' > in
+"$PROGRAM" random --operations 20000 --failures 0 --print-scenario >> in
+"$PROGRAM" run in --summary > out
+expect_all_answered
+
 # 10,000 senders wait for a majority to come back.
 printf '0 crash r2\n0 crash r3\n0 crash r4\n' > in
 seq 10000 | awk '{ print int($1 / 4), "note amina", $1 }' >> in
