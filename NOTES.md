@@ -3,8 +3,8 @@
 ## Open questions
 - **Should senders go ahead early in a scenario that never excuses anyone?** Once every replica has
   replied, waiting on gains nothing, but rule 13 keeps such a scenario as it is. So with three
-  replicas, `0 split r0`, `200 heal` and `210 note amina rust` takes 50 ms. If r0 was excused while it
-  was away, the note takes 30.
+  replicas, `0 split r0`, `200 heal` and `210 note amina rust` takes 50 ms. If r0 was excused while
+  it was away, the note takes 30.
 
 ## Rules that must always hold
 1. An operation whose answer reveals stored data never takes the quick path.
@@ -28,6 +28,9 @@
 13. Excusing changes nothing in a scenario with no `excuse`, or in a random run, which draws none.
 14. An idle outage costs about what other idle time does, whichever replicas are up or in touch.
 15. Every line of a scenario is played, refused, blank or a comment, however it ends.
+16. A slow replica doesn't make a run's memory grow with its lag times the size of the logs.
+17. Every operation is answered once the faults are mended, or while a majority is up on a network
+    that's only slow.
 
 ## Other rules
 - **Each record has its own order.** The spec leaves an update unordered until a question that it
@@ -44,10 +47,10 @@
   open while a majority is up.
 - **A sender goes ahead at the end of the millisecond** in which the last replica that isn't excused
   replies. Excused replicas' replies count until then, so their numbers make no difference. It goes
-  ahead even if the one that's missing is the leader. A reply that comes once it has asked the leader
-  makes nothing quick.
-- **A replica that's between views declines an update,** and the sender doesn't wait for it. It isn't
-  counted in a reason such as "3 of 5 replicas replied in time".
+  ahead even if the one that's missing is the leader. A reply that comes once it has asked the
+  leader makes nothing quick.
+- **A replica that's between views declines an update,** and the sender doesn't wait for it. It
+  isn't counted in a reason such as "3 of 5 replicas replied in time".
 - **If every replica is excused, a sender gives them one round trip,** of 10 ms, so that its update
   is still quick on a sound network.
 - On a sound network, with the leader and a majority up and the rest excused, an update takes 10 ms
@@ -63,9 +66,10 @@
   view, logs and arrival lists. One wiped disk and a leader crash could lose an acknowledged update,
   and an update that reused an id would get a receipt and be dropped.
 - **A scenario has no size limit.** The costs that README.md gives for many sets of one field, many
-  slow updates at once, a long outage and idle time are accepted.
+  slow updates at once, operations that pile up in an outage and idle time are accepted.
 - A record's memory grows in step with its notes and reads. 16,000 notes with a read after each, or
-  50,000 with a read after every tenth, run in 500 MB at most.
+  50,000 with a read after every tenth, run in 500 MB at most, with or without a slow follower and a
+  leader crash.
 - A leader that hears 3 s late makes those 16,000 notes, or 50,000 sets with a read after each, take
   at most ten times as long.
 - A profile is answered whenever a read would be. Each field is stored and sent again on its own,
@@ -83,12 +87,16 @@
   next view once enough others to make a majority have replied that they miss the leader too.
   After a second of silence, a cluster of more than five takes turns, about five at each heartbeat.
 - A sender that's waiting for the leader asks again every 60 ms, counted from when it first asked.
+  It asks a replica whose lag is 480 ms or more only about four times in each lag. The simulator
+  tells it the lag, which a real sender would measure.
+- A leader sends a follower what it's missing when it replies to a heartbeat, but at most once in
+  each quarter of that reply's round trip. So on a slow link, a loss takes longer to make good.
 - A leader that restarts doesn't resume, even if it was still gathering reports. It calls for the
   next view.
 - Recovery drops an update that too few lists hold to have had a receipt. Its sender asks again.
 - In the account of a rebuild, a replica that missed the latest view is shown with an empty list.
 - An operation that's unanswered when the run ends may still have an answer on its way. On a very
-  slow network, or with dozens of leaders in a row down, a later step such as `20000 heal` gives the
-  cluster longer.
+  slow network, for a profile under heavy loss, or with dozens of leaders in a row down, a later
+  step such as `20000 heal` gives the cluster longer.
 - An answer's notes and values are quoted as JSON strings. Of two middle times, the median is the
   later.

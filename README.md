@@ -10,8 +10,10 @@ A replicated store for a farmers' advice line, and a simulator that shows it at 
   arrivals, puts the question behind them, and answers when a majority has stored it all. An update
   that has no quick receipt after 30 ms goes this way too.
 - **Excused replicas.** A sender doesn't wait for replicas that are known to be away. Once all the
-  others have filed its update, it has a quick receipt or goes to the leader. With two of five down
-  and excused, an update takes 30 ms in place of 50. The quorums are the same.
+  others have replied, it has a quick receipt or goes to the leader. With two of five down and
+  excused, an update takes 30 ms in place of 50. The quorums are the same. A replica that's just
+  back, by a restart or a `heal`, holds an update up only if the majority needs it, and then the
+  update waits for it to catch up.
 - **Profiles.** A profile is slow too. In one step, the leader orders the covered fields'
   arrivals, notes where their logs end, and logs it among that farmer's profiles. It answers with
   the fields as they then stood, when a majority has stored each of them and that entry.
@@ -60,8 +62,9 @@ if the output couldn't be written, and 141 if a pipe was closed.
 ## Writing a scenario
 
 Each line is a time in milliseconds and an action, and times never go down. A line ends with LF,
-CR LF or CR, in any mixture. One that begins with `#` is a comment. The replicas are `r0`, `r1` and
-so on. There are five unless `--replicas` gives another number, from 1 to 255.
+CR LF or CR, in any mixture. One that begins with `#` is a comment. Only a whole line can be, so
+after a step, `#` is an ordinary word. The replicas are `r0`, `r1` and so on. There are five unless
+`--replicas` gives another number, from 1 to 255.
 
 | Action | What it does |
 |-|-|
@@ -79,14 +82,17 @@ so on. There are five unless `--replicas` gives another number, from 1 to 255.
 | `jitter 4` | Adds up to 4 ms to every packet |
 | `loss 10`, `repeat 10` | Loses 10% of packets, or repeats them up to 300 ms later |
 
+A note's words are joined by single spaces. Characters that could disturb a terminal, such as
+direction marks, print as U+FFFD.
+
 A packet takes 5 ms. A run ends 5 simulated seconds after its last step or answer, whichever is
 later. It lists any operation that's still unordered, and any that's still waiting, as in
 `Unanswered when the run ended at 5010 ms: #1`.
 
 ## What a run costs
 
-Logs are never trimmed, and each recovery sends them whole, so `random` takes about 15 seconds and
-500 MB for 100,000 operations with 100 failures. It spreads them over many farmers. These scenarios
+Logs are never trimmed, and each recovery sends them whole, so `random` takes about 10 seconds and
+400 MB for 100,000 operations with 100 failures. It spreads them over many farmers. These scenarios
 cost more, and each takes four times as much at twice the size:
 
 | Scenario | Cost | Why |
@@ -99,11 +105,18 @@ Answers share their notes, so a busy record's memory only doubles at twice the s
 for one farmer, with a read after each, take 70 MB and 2 seconds. The time still goes up fourfold,
 since each answer is worked out and audited in full.
 
-Adding `--profiles 10000` to that random run adds about 20% to its time and 12% to its memory. A
+Adding `--profiles 10000` to that random run adds about 20% to its time and 15% to its memory. A
 profile replays each covered field's log as a read does, and its answer holds a copy of each value.
 One of 50,000 fields takes about a second.
 
-Heartbeats are played even when nothing else happens, so a simulated day takes about 3 seconds.
+A slow replica adds little memory, since only a few copies of anything are on their way to it. The
+16,000 notes, and then a leader crash with `lag r4 30000`, take 110 MB. If senders have to wait for
+the slow replica, they go on asking the others every 60 ms, and that takes time. With `lag r0 3000`,
+those notes or the 50,000 sets, 40 ms apart, take two or three times as long. If thousands of
+updates to one record are sent within the lag, the table's second cost comes on top.
+
+Heartbeats are played even when nothing else happens, so a simulated day takes about 3 seconds. An
+outage in which nothing is waiting costs about the same.
 
 ## What's proved, checked and tested
 
@@ -138,9 +151,9 @@ repeated or delayed.
   large quorum is enough to be safe. That it's 4 of 5, and not all 5, is only tested.
 - A sender only counts replies that it got, and the latest from each replica. A slow outcome is the
   answer that it was sent.
-- A sender on the quick path is ready to go ahead exactly when some replicas are excused, and all
-  the others have replied. That it's told the right ones, and then turns to the leader on time, is
-  only tested.
+- A sender on the quick path is ready to go ahead exactly when it has been told who is excused, and
+  all the others have filed its update or declined it. A replica only declines between views. That
+  a sender is told the right ones, and then turns to the leader on time, is only tested.
 - The reason that a sender gives for its path is true of its request, or of the replies that it had
   counted when it took that path.
 - Filing an update orders nothing. Within a view, a leader's log for a record only grows when it's
@@ -174,10 +187,11 @@ which is only tested.
   that's only slow.
 - An update is quick when it can be.
 - On a sound network, with the leader and a majority up and the rest excused, an update takes 30 ms
-  at most. That isn't always so just after a restart or a `heal`, when it can take 50 (REVIEWS.md).
+  at most. So it does while excused replicas come back, if the majority doesn't need them.
 - A profile takes 20 ms, and no place in a field.
-- A record's memory grows in step with its notes and reads. A follower with a long lag can still
-  make a run take gigabytes (REVIEWS.md).
+- A record's memory grows in step with its notes and reads.
+- What a slow replica, a leader that hears late or an idle outage adds to a run's cost. The tests
+  count packets, bytes and time, and the figures for peak memory were measured by hand.
 - When a leader is replaced, and when a run ends.
 - The simulated network, scenario files, the random mix, and the printed timeline with its sorting
   of a profile's fields.
@@ -189,9 +203,10 @@ model searches for an order that explains every answer.
 
 The nodes' rules use no clock or network: src/sender.stet, src/replica.stet, src/profiles.stet and
 src/view_change.stet, built on src/quorum.stet, src/record.stet, src/progress.stet, src/cuts.stet,
-src/waits.stet and src/recovery.stet. src/simulator.stet drives them over src/network.stet, and
-src/audit.stet and src/moments.stet check what they did. src/notes.stet lets answers share their
-notes.
+src/waits.stet, src/pacing.stet and src/recovery.stet. src/simulator.stet drives them over
+src/network.stet, and src/audit.stet and src/moments.stet check what they did. src/answers.stet
+keeps a leader's answers for requests that are repeated, and src/notes.stet lets answers share their
+notes. The scripts in slow/ are too slow for every run of the tests.
 
 src/promises.stet says what one step of a replica may do, in `can_become`, and the replica's code is
 proved to keep to it. src/safety.stet proves the cluster's rules from that alone, with its lemmas in

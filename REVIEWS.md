@@ -1,5 +1,7 @@
 # Reviews
 
+Bugs 1 to 4 and the bare CR have since been fixed, and the owner has settled the other questions.
+
 ## 2027-01-09, of 7e6b74b
 
 Two bugs, one of memory and one of timing. I saw no wrong answer, lost update or panic.

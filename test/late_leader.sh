@@ -15,7 +15,8 @@ time_run() {
 # times the $3 ms that it did.
 expect_factor() {
   last_step=$(tail -n 1 prompt | cut -d ' ' -f 1)
-  { echo "$4 lag r0 $2"; cat prompt; echo "$((last_step + 60000)) heal"; } | sort -s -n -k 1,1 > late
+  { echo "$4 lag r0 $2"; cat prompt; } | sort -s -n -k 1,1 > late
+  echo "$((last_step + 60000)) heal" >> late
   late_ms=$(time_run late)
   echo "$(tail -n 1 prompt): $late_ms ms with a lag of $2, and $3 ms without"
   [ "$late_ms" -le $(($1 * $3)) ]
