@@ -178,13 +178,7 @@ fn keys_in(reports: Map<ReplicaId, Report>) -> Set<Key> {
   }
 
   var keys = Set<Key>()
-  for _, report in reports {
-    invariant every id, seen in reports {
-      _rest.has(id) or every key, _ in seen.records { keys.has(key) }
-    }
-
-    keys.extend(report.records.keys())
-  }
+  for _, report in reports { keys.extend(report.records.keys()) }
 
   keys
 }
