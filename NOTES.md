@@ -1,11 +1,5 @@
 # Notes
 
-## Open questions
-- **Should senders go ahead early in a scenario that never excuses anyone?** Once every replica has
-  replied, waiting on gains nothing, but rule 13 keeps such a scenario as it is. So with three
-  replicas, `0 split r0`, `200 heal` and `210 note amina rust` takes 50 ms. If r0 was excused while
-  it was away, the note takes 30.
-
 ## Rules that must always hold
 1. An operation whose answer reveals stored data never takes the quick path.
 2. A read, or a conditional change, reflects every update to its record that was acknowledged before
@@ -56,9 +50,7 @@
 - On a sound network, with the leader and a majority up and the rest excused, an update takes 10 ms
   if it can be quick, and otherwise 30. That holds while others come back, if the majority doesn't
   need them.
-- A sender goes by who was excused when its update was sent. Until the first `excuse` that names a
-  replica, it waits the whole 30 ms for a quick receipt, even once every replica has replied. After
-  a later `excuse none`, it waits for every replica's reply, and no longer.
+- A sender goes by who was excused when its update was sent.
 - The timeline shows an `excuse` as it was written, with any repeats, as it does a `split`.
 - **A leader that's heard is kept, however late it hears.** With `lag r0 3000`, r0 stays the leader
   and every question takes 6 seconds, though the other four are well.
@@ -71,7 +63,7 @@
   50,000 with a read after every tenth, run in 500 MB at most, with or without a slow follower and a
   leader crash.
 - A leader that hears 3 s late makes those 16,000 notes, or 50,000 sets with a read after each, take
-  at most ten times as long.
+  at most ten times as long. That limit is for updates 40 ms apart.
 - A profile is answered whenever a read would be. Each field is stored and sent again on its own,
   as it is for a read, so the majority needn't be the same for each, and on a network that loses
   packets a profile waits for its slowest field.

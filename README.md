@@ -13,7 +13,9 @@ A replicated store for a farmers' advice line, and a simulator that shows it at 
   others have replied, it has a quick receipt or goes to the leader. With two of five down and
   excused, an update takes 30 ms in place of 50. The quorums are the same. A replica that's just
   back, by a restart or a `heal`, holds an update up only if the majority needs it, and then the
-  update waits for it to catch up.
+  update waits for it to catch up. Until a scenario first excuses a replica, a sender waits its
+  whole 30 ms for a quick receipt, even once every replica has replied. After a later `excuse none`,
+  it waits for every replica's reply, and no longer.
 - **Profiles.** A profile is slow too. In one step, the leader orders the covered fields'
   arrivals, notes where their logs end, and logs it among that farmer's profiles. It answers with
   the fields as they then stood, when a majority has stored each of them and that entry.
