@@ -204,7 +204,7 @@ model searches for an order that explains every answer.
 ## Where things are
 
 The nodes' rules use no clock or network: src/sender.stet, src/replica.stet, src/profiles.stet and
-src/view_change.stet, built on src/quorum.stet, src/record.stet, src/progress.stet, src/cuts.stet,
+src/view_change.stet, built on src/excusing.stet, src/quorum.stet, src/record.stet, src/progress.stet, src/cuts.stet,
 src/waits.stet, src/pacing.stet and src/recovery.stet. src/simulator.stet drives them over
 src/network.stet, and src/audit.stet and src/moments.stet check what they did. src/answers.stet
 keeps a leader's answers for requests that are repeated, and src/notes.stet lets answers share their

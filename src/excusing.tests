@@ -5,6 +5,20 @@ import ./quorum { Cluster }
 import ./scenario
 import ./simulator
 
+test "`excuse none` only ends the wait for the whole time once a replica has been excused" {
+  var patience = Patience.whole_time
+  patience.excuse([])
+  expect not patience.has_run_out(3, _ => true)
+  expect not patience.has_use_for(:to_sender(1, :declined(2)))
+
+  patience.excuse([2])
+  expect patience.has_run_out(3, id => id != 2) and not patience.has_run_out(3, id => id != 1)
+
+  patience.excuse([])
+  expect patience.has_run_out(3, _ => true) and not patience.has_run_out(3, id => id != 2)
+  expect patience.has_use_for(:to_sender(1, :declined(2)))
+}
+
 // How one replica stands for a whole run.
 data Standing { is_up: Bool, is_excused: Bool, lag: Int = 0 }
 

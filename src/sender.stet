@@ -1,5 +1,6 @@
 // The rules that the sender of one operation follows, until it has an answer.
 import ./advice { Answer, Operation }
+import ./excusing { Patience }
 import ./protocol { ToReplica, ToSender }
 import ./quorum { Cluster, Filing, Grounds, ReplicaId, Shortfall, View, is_backed, is_true_of }
 
@@ -14,18 +15,14 @@ type Phase = offering(filings: List<Filing?>) | asking_leader(SlowReason)
 pub type Sender {
   cluster: Cluster,
   pub readonly operation: Operation,
-
-  // The replicas that it doesn't wait for. If it hasn't been told who is away, it waits its whole
-  // time, whoever has replied.
-  excused: Set<ReplicaId>?,
-
+  patience: Patience,                // as it stood when the operation was sent
   declined: Set<ReplicaId> = Set(),  // those that said they can't file its update
   phase: Phase,
 }
   claim (@phase == :asking_leader(:reveals_data)) == @operation.request.reveals_data()
   claim if @phase is :offering(filings) { filings.size == @cluster.size }
   claim every method { @operation == old @operation and @cluster == old @cluster }
-  claim every method { @excused == old @excused }
+  claim every method { @patience == old @patience }
 
 // The filing that it's counting for a replica. It counts none once it has turned to the leader.
 pub spec fn Sender.filing_of(self, replica: Int) -> Filing? {
@@ -35,9 +32,9 @@ pub spec fn Sender.filing_of(self, replica: Int) -> Filing? {
 pub fn Sender.new(
   cluster: Cluster,
   take operation: Operation,
-  take excused: Set<ReplicaId>? = none,
+  take patience: Patience = :whole_time,
 ) -> Sender {
-  claim result.cluster == cluster and result.operation == operation and result.excused == excused
+  claim result.cluster == cluster and result.operation == operation and result.patience == patience
   claim every replica: Int { result.filing_of(replica) is none }
   claim result.declined.is_empty()
   claim operation.request.reveals_data() or result.phase is :offering(_)
@@ -48,7 +45,7 @@ pub fn Sender.new(
     :offering(List.filled_by(cluster.size, _ => none))
   }
 
-  Sender { cluster, operation, excused, phase }
+  Sender { cluster, operation, patience, phase }
 }
 
 // Whether it's still on the quick path.
@@ -57,17 +54,12 @@ pub fn Sender.is_offering(self) -> Bool { @phase is :offering(_) }
 // Whether it should time out early, since all but the excused have filed or declined its update.
 pub fn Sender.can_go_ahead(self) -> Bool {
   claim result
-    == (@is_offering() and @excused is some(away) and every replica in 0..@cluster.size {
+    == (@is_offering() and @patience is :until_replies(away) and every replica in 0..@cluster.size {
       away.has(replica) or @declined.has(replica) or @filing_of(replica) is not none
     })
 
   :offering(filings) = @phase else return false
-  excused = @excused else return false
-  for replica, filing in filings {
-    if filing is none and not excused.has(replica) and not @declined.has(replica) { return false }
-  }
-
-  true
+  @patience.has_run_out(filings.size, id => filings[id] is not none or @declined.has(id))
 }
 
 // What to send, at first and after each timeout. It goes to every replica, so a sender needn't know

@@ -30,7 +30,7 @@ test "a question waits for the leader, whatever else it's told" {
 }
 
 test "a sender can go ahead once all but the excused have filed its update" {
-  var sender = Sender(five, note(1), Set.of([2, 3, 4]))
+  var sender = Sender(five, note(1), :until_replies(Set.of([2, 3, 4])))
   for replica in [0, 3, 0] {
     expect sender.receive(filed(replica)) is none and not sender.can_go_ahead()
   }
@@ -39,7 +39,7 @@ test "a sender can go ahead once all but the excused have filed its update" {
 }
 
 test "an excused replica's reply counts until the sender has turned to the leader" {
-  var sender = Sender(five, note(1), Set.of([3, 4]))
+  var sender = Sender(five, note(1), :until_replies(Set.of([3, 4])))
   for replica in 0..3 { _ = sender.receive(filed(replica)) }
   var gone_ahead = copy sender
   gone_ahead.time_out()
@@ -49,7 +49,7 @@ test "an excused replica's reply counts until the sender has turned to the leade
 }
 
 test "a sender doesn't wait for a replica that declined, and doesn't count it either" {
-  var sender = Sender(five, note(1), Set.of([4]))
+  var sender = Sender(five, note(1), :until_replies(Set.of([4])))
   for replica in 0..3 { _ = sender.receive(filed(replica)) }
   expect not sender.can_go_ahead()
   expect sender.receive(:declined(3)) is none and sender.can_go_ahead()

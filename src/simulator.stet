@@ -2,6 +2,7 @@
 // seed always give the same history.
 import ./advice { Id, Operation, Request }
 import ./audit { Orders }
+import ./excusing { Patience }
 import ./history { Call, Entry, Event, Finish, History, Instant }
 import ./network { Network, latency_ms }
 import ./pacing
@@ -37,7 +38,7 @@ type Simulation {
   network: Network,
   replicas: List<Replica>,
   crashed: Set<ReplicaId> = Set(),
-  excused: Set<ReplicaId>? = none,   // none until a replica is first excused
+  patience: Patience = :whole_time,  // what each new sender is told
   senders: Map<Id, Sender> = Map(),  // those that are still waiting
   queue: Heap<Scheduled> = Heap(),
   scheduled_count: Int = 0,
@@ -140,7 +141,7 @@ fn Simulation.perform(edit self, action: Action) {
     }
     :excuse(replicas) => {
       @log(:fault(action))
-      if @excused is not none or not replicas.is_empty() { @excused = Set.of(replicas) }
+      @patience.excuse(replicas)
     }
   }
 }
@@ -165,8 +166,7 @@ fn Simulation.step_replica(edit self, id: ReplicaId, step: fn(edit Replica, edit
 }
 
 fn Simulation.transmit(edit self, packet: Packet) {
-  // No sender has a use for this yet, and it would change the luck of every later packet.
-  if @excused is none and packet is :to_sender(_, :declined(_)) { return }
+  if not @patience.has_use_for(packet) { return }
 
   for delay in @network.delays(packet) { @schedule(@now + delay, :deliver(packet)) }
 }
@@ -175,7 +175,7 @@ fn Simulation.start_call(edit self, request: Request) {
   operation = Operation { id: @history.calls.size + 1, request }
   sent = @log(:sent(operation.id))
   @history.calls[operation.id] = Call { operation, sent }
-  @senders[operation.id] = Sender(@cluster, operation, @excused)
+  @senders[operation.id] = Sender(@cluster, operation, @patience)
   @send_request(operation.id)
 
   // If every replica is excused, there's no reply to go by. One round trip lets it still be quick.
