@@ -9,7 +9,11 @@ pub type Beat = Size
 const repeats_per_delay = 4
 
 // How many ticks of a timer should part two copies, on a link that delays them by this many.
-pub fn spacing(delay: Size) -> Size { delay / repeats_per_delay }
+fn spacing(delay: Size) -> Size { delay / repeats_per_delay }
+
+// Whether to send a copy at this tick of a steady timer, which sends at most one at each. The first
+// copy goes at tick 0.
+pub fn is_due(tick: Size, delay: Size) -> Bool { tick % max(spacing(delay), 1) == 0 }
 
 // When a leader last sent each follower what it was missing.
 pub type Pacer { pub readonly beat: Beat = 0, repeated_at: Map<ReplicaId, Beat> = Map() }

@@ -1,6 +1,9 @@
-// The rules that the sender of one operation follows, until it has an answer.
+// The rules that the sender of one operation follows, until it has an answer. It has no clock and
+// no network: it's handed replies and alarms, and says in a plan when to send and when to wake it.
 import ./advice { Answer, Operation }
 import ./excusing { Patience }
+import ./network { latency_ms }
+import ./pacing
 import ./protocol { ToReplica, ToSender }
 import ./quorum { Cluster, Filing, Grounds, ReplicaId, Shortfall, View, is_backed, is_true_of }
 
@@ -18,6 +21,7 @@ pub type Sender {
   patience: Patience,                // as it stood when the operation was sent
   declined: Set<ReplicaId> = Set(),  // those that said they can't file its update
   phase: Phase,
+  retries: Size = 0,  // how often it has asked the leader again
 }
   claim (@phase == :asking_leader(:reveals_data)) == @operation.request.reveals_data()
   claim if @phase is :offering(filings) { filings.size == @cluster.size }
@@ -49,10 +53,10 @@ pub fn Sender.new(
 }
 
 // Whether it's still on the quick path.
-pub fn Sender.is_offering(self) -> Bool { @phase is :offering(_) }
+fn Sender.is_offering(self) -> Bool { @phase is :offering(_) }
 
 // Whether it should time out early, since all but the excused have filed or declined its update.
-pub fn Sender.can_go_ahead(self) -> Bool {
+fn Sender.can_go_ahead(self) -> Bool {
   claim result
     == (@is_offering() and @patience is :until_replies(away) and every replica in 0..@cluster.size {
       away.has(replica) or @declined.has(replica) or @filing_of(replica) is not none
@@ -134,14 +138,70 @@ pub fn Sender.receive(edit self, reply: ToSender) -> Outcome? {
   }
 }
 
-// Gives up on the quick path, if the sender is still on it.
-pub fn Sender.time_out(edit self) {
-  claim @phase == old @phase
-    or (old @phase is :offering(filings)
-      and @phase is :asking_leader(:fell_back(shortfall))
+// It's on the same path, or has left the quick one for a reason that's true of its replies.
+pub spec fn Sender.only_falls_back_in(self, later: Sender) -> Bool {
+  later.phase == @phase
+    or (@phase is :offering(filings)
+      and later.phase is :asking_leader(:fell_back(shortfall))
       and is_true_of(@cluster, filings, :short(shortfall)))
+}
+
+// Gives up on the quick path, if the sender is still on it.
+fn Sender.time_out(edit self) {
+  claim (old self).only_falls_back_in(self)
 
   if @phase is :offering(filings) and @cluster.judge(filings) is :short(shortfall) {
     @phase = :asking_leader(:fell_back(shortfall))
   }
 }
+
+// The rest of this file is a sender's timing. It offers an update once, and turns to the leader
+// when it times out or can go ahead. A question starts there. It then asks until it's answered.
+const round_trip_ms = 2 * latency_ms
+const quick_timeout_ms = 30
+const retry_ms = 60
+
+pub type Alarm = replies_due | time_out | retry
+
+// Whether to send its message now, and when to wake it. An alarm rings behind all that's already
+// due in its millisecond, and setting one doesn't cancel another.
+pub data Plan { sends: Bool, wait_ms: Size, alarm: Alarm }
+
+const ask_leader = Plan { sends: true, wait_ms: retry_ms, alarm: :retry }
+
+pub fn Sender.first_plan(self) -> Plan {
+  if not @is_offering() { return ask_leader }
+
+  // If every replica is excused, there's no reply to go by. One round trip lets it still be quick.
+  if @can_go_ahead() {
+    return Plan { sends: true, wait_ms: round_trip_ms, alarm: :replies_due }
+  }
+
+  Plan { sends: true, wait_ms: quick_timeout_ms, alarm: :time_out }
+}
+
+// After replies that didn't settle it. To go ahead, it times out at the end of this millisecond,
+// since other replies in it may still make the update quick. None can once the leader is asked.
+pub fn Sender.plan_after_replies(self) -> Plan? {
+  if @can_go_ahead() { Plan { sends: false, wait_ms: 0, alarm: :time_out } } else { none }
+}
+
+pub fn Sender.wake(edit self, alarm: Alarm) -> Plan? {
+  claim (old self).only_falls_back_in(self) and identical(@declined, old @declined)
+
+  match alarm {
+    :replies_due => @plan_after_replies()
+    :time_out => {
+      if not @is_offering() { return none }  // It has already gone ahead.
+      @time_out()
+      ask_leader
+    }
+    :retry => {
+      @retries += 1
+      ask_leader
+    }
+  }
+}
+
+// Whether to send to a replica with this lag now. One with a long lag is left out of some retries.
+pub fn Sender.sends_to(self, lag_ms: Size) -> Bool { pacing.is_due(@retries, lag_ms / retry_ms) }

@@ -66,3 +66,37 @@ test "told of no excuse, a sender doesn't go ahead even when every replica has r
 
   expect not sender.can_go_ahead()
 }
+
+test "an update is offered for 30 ms, and then the leader is asked every 60" {
+  var sender = Sender(five, note(1))
+  asking = Plan { sends: true, wait_ms: 60, alarm: :retry }
+  expect sender.first_plan() == Plan { sends: true, wait_ms: 30, alarm: :time_out }
+  expect sender.wake(:time_out) == asking and sender.message() == :order(note(1))
+  expect sender.wake(:time_out) is none
+  expect sender.wake(:retry) == asking
+  expect Sender(five, question(1)).first_plan() == asking
+}
+
+test "a sender with no one to wait for times out at the end of one round trip" {
+  var sender = Sender(five, note(1), :until_replies(Set.of([0, 1, 2, 3, 4])))
+  expect sender.first_plan() == Plan { sends: true, wait_ms: 10, alarm: :replies_due }
+  expect sender.wake(:replies_due) == Plan { sends: false, wait_ms: 0, alarm: :time_out }
+}
+
+// Which of the first request and its five retries go to a replica with this lag.
+fn rounds_sent(lag_ms: Size) -> List<Int> {
+  var sender = Sender(five, question(1)), rounds = List<Int>()
+  for round in 0..6 {
+    if sender.sends_to(lag_ms) { rounds.push(round) }
+    _ = sender.wake(:retry)
+  }
+
+  rounds
+}
+
+test rounds_sent {
+  0    => [0, 1, 2, 3, 4, 5]
+  479  => [0, 1, 2, 3, 4, 5]
+  480  => [0, 2, 4]
+  1000 => [0, 4]
+}

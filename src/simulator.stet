@@ -4,29 +4,19 @@ import ./advice { Id, Operation, Request }
 import ./audit { Orders }
 import ./excusing { Patience }
 import ./history { Call, Entry, Event, Finish, History, Instant }
-import ./network { Network, latency_ms }
-import ./pacing
+import ./network { Network }
 import ./protocol { Outbox, Packet, ToSender }
 import ./quorum { Cluster, ReplicaId, View }
 import ./replica { Replica }
 import ./scenario { Action, Step }
-import ./sender { Sender }
+import ./sender { Alarm, Plan, Sender }
 
 const beat_ms = 20
-const round_trip_ms = 2 * latency_ms
-const quick_timeout_ms = 30
-const retry_ms = 60
 
 // A run ends this long after the last step or answer.
 const quiet_ms = 5000
 
-type Task =
-  | perform(Action)
-  | deliver(Packet)
-  | beat
-  | go_ahead(Id)
-  | time_out(Id)
-  | retry(Id, round: Size)
+type Task = perform(Action) | deliver(Packet) | beat | wake(Id, Alarm)
 
 // Tasks for the same millisecond run in the order that they were scheduled.
 data Scheduled { at: Int, sequence: Int, task: Task }
@@ -113,12 +103,9 @@ fn Simulation.run_task(edit self, task: Task) {
       for id in 0..@replicas.size { @step_replica(id, (replica, out) => replica.beat(edit out)) }
       @schedule(@now + beat_ms, :beat)
     }
-    :go_ahead(id) => @go_ahead(id)
-    :time_out(id) => if edit @senders.get(id) is some(sender) and sender.is_offering() {
-      sender.time_out()
-      @send_request(id)
+    :wake(id, alarm) => if edit @senders.get(id) is some(sender) {
+      if sender.wake(alarm) is some(plan) { @carry_out(id, plan) }
     }
-    :retry(id, round) => if @senders.has(id) { @send_request(id, round) }
   }
 }
 
@@ -176,34 +163,25 @@ fn Simulation.start_call(edit self, request: Request) {
   sent = @log(:sent(operation.id))
   @history.calls[operation.id] = Call { operation, sent }
   @senders[operation.id] = Sender(@cluster, operation, @patience)
-  @send_request(operation.id)
-
-  // If every replica is excused, there's no reply to go by. One round trip lets it still be quick.
-  if @senders[operation.id].can_go_ahead() {
-    @schedule(@now + round_trip_ms, :go_ahead(operation.id))
-  }
+  @carry_out(operation.id, @senders[operation.id].first_plan())
 }
 
-// `round` is 0 the first time that a message is sent. A replica with a long lag is left out of some
-// later rounds. The lag stands in for what a real sender's connection would have measured.
-fn Simulation.send_request(edit self, id: Id, round: Size = 0) {
-  message = @senders[id].message()
-  for to in 0..@replicas.size {
-    spacing = pacing.spacing(@network.lag_of(to) / retry_ms)
-    if spacing == 0 or round % spacing == 0 { @transmit(:to_replica(to, copy message)) }
+fn Simulation.carry_out(edit self, id: Id, plan: Plan) {
+  if plan.sends {
+    message = @senders[id].message()
+    for to in 0..@replicas.size {
+      // The lag stands in for what a real sender's connection would have measured.
+      if @senders[id].sends_to(@network.lag_of(to)) { @transmit(:to_replica(to, copy message)) }
+    }
   }
 
-  if @senders[id].is_offering() {
-    @schedule(@now + quick_timeout_ms, :time_out(id))
-  } else {
-    @schedule(@now + retry_ms, :retry(id, round + 1))
-  }
+  @schedule(@now + plan.wait_ms, :wake(id, plan.alarm))
 }
 
 fn Simulation.reply(edit self, id: Id, reply: ToSender) {
   edit sender = @senders.get(id) else return
   outcome = sender.receive(reply) else {
-    if sender.can_go_ahead() { @go_ahead(id) }
+    if sender.plan_after_replies() is some(plan) { @carry_out(id, plan) }
     return
   }
 
@@ -212,10 +190,6 @@ fn Simulation.reply(edit self, id: Id, reply: ToSender) {
   @history.calls[id].finish = Finish { at, outcome }
   @keep_running_after(@now)
 }
-
-// Times out at the end of this millisecond, behind any other replies that arrive in it. Those may
-// still make the update quick, which none can once the leader has been asked to order it.
-fn Simulation.go_ahead(edit self, id: Id) { @schedule(@now, :time_out(id)) }
 
 // Each record's log, and then its arrivals, in the order that this replica would give them.
 fn Simulation.orders(self, id: ReplicaId) -> Orders {
