@@ -43,9 +43,7 @@ fn Replica.take_profile(
   for key, old_size in grown {
     invariant @sent_truly(old out, out)
 
-    added = copy @records[key].log[old_size..]
-    out.decisions.push(:ordered(key, operation.id, added.map(each => each.id)))
-    @broadcast(:append(key, old_size, added), edit out)
+    @announce(key, old_size, operation.id, edit out)
   }
 
   @broadcast(:append(:profiles(farmer), position, [operation]), edit out)

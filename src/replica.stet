@@ -191,12 +191,21 @@ fn Replica.order(edit self, operation: Operation, edit out: Outbox) {
 
   if record.log.size > old_size {
     progress.grew(key, old_size)
-    added = copy record.log[old_size..]
-    out.decisions.push(:ordered(key, operation.id, added.map(each => each.id)))
-    @broadcast(:append(key, old_size, added), edit out)
+    @announce(key, old_size, operation.id, edit out)
   }
 
   @answer_committed(key, position, edit out)
+}
+
+// Tells the timeline and the followers what it has just ordered for `cause`, which is `key`'s log
+// from `first` on.
+fn Replica.announce(self, key: Key, first: Size, cause: Id, edit out: Outbox) {
+  proved require @role is :leading(_)
+  claim @sent_truly(old out, out)
+
+  added = copy @records[key].log[first..]
+  out.decisions.push(:ordered(key, cause, added.map(each => each.id)))
+  @broadcast(:append(key, first, added), edit out)
 }
 
 fn Replica.append(edit self, key: Key, position: Size, operations: [Operation], edit out: Outbox) {
