@@ -23,7 +23,7 @@ test "a profile keeps its own cut, and one that has none gets the view's opening
   (recovered, taken) =
     (Slot { farmer: "amina", position: 0 }, Slot { farmer: "amina", position: 1 })
   cuts.keep(taken, Map.of_pairs([("crop", 7)]))
-  for name in ["crop", "phone"] { cuts.add_record(:field("amina", name)) }
+  for name in ["crop", "phone"] { cuts.index_field(:field("amina", name)) }
 
   expect (cuts.size(taken, "crop"), cuts.size(taken, "phone")) == (7, 0)
   expect (cuts.size(recovered, "crop"), cuts.size(recovered, "phone")) == (2, 0)

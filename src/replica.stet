@@ -169,7 +169,7 @@ fn Replica.file(edit self, update: Update, edit out: Outbox) {
   }
 
   key = update.request.key()
-  if @role is :leading(_) { @cuts.add_record(key) }
+  if @role is :leading(_) { @cuts.index_field(key) }
   place = @records.get_or_insert(key, Record()).file(update)
   out.packets.push(:to_sender(update.id, :filed(@id, Filing { view: @view, place })))
 }
@@ -183,7 +183,7 @@ fn Replica.order(edit self, operation: Operation, edit out: Outbox) {
 
   :leading(progress) = edit @role else return
   key = operation.request.key()
-  @cuts.add_record(key)
+  @cuts.index_field(key)
   edit record = @records.get_or_insert(key, Record())
   old_size = record.log.size
   position = record.order(operation)
