@@ -5,12 +5,12 @@ import ./advice { Answer, Contents, Operation, Request, answer_after, reflects }
 // A request, and how many of the log's entries are ahead of it.
 data Question { position: Size, request: Request }
 
+// Where each farmer's notes are replayed. No answer depends on what's left here, but if it's kept
+// from view to view, they all share their notes.
+pub type Scratch = Map<Text, Contents>
+
 pub type Answers {
   known: Map<Question, Answer> = Map(),
-
-  // Where it works them out. No answer depends on what's left here, but it's kept from view to view
-  // so that they all share their notes.
-  scratch: Contents = Contents {},
 
   // The log that they came from, which only the claims read.
   log: ProofOnly<List<Operation>> = proof_only([]),
@@ -22,24 +22,22 @@ pub type Answers {
 // Whether they're all true of this log.
 pub spec fn Answers.fit(self, log: [Operation]) -> Bool { @log.is_prefix_of(log) }
 
-pub spec fn Answers.are_forgotten(self) -> Bool { @log.is_empty() }
+pub spec fn Answers.are_empty(self) -> Bool { @log.is_empty() }
 
 pub fn Answers.new() -> Answers {
-  claim result.are_forgotten()
+  claim result.are_empty()
 
   Answers {}
 }
 
-// For a new view, whose log may differ.
-pub fn Answers.forget(edit self) {
-  claim @are_forgotten()
-
-  @known.clear()
-  @log = proof_only([])
-}
-
 // The answer to `request`, if it's ordered just after the first `position` entries of the log.
-pub fn Answers.at(edit self, log: [Operation], position: Size, request: Request) -> Answer {
+pub fn Answers.at(
+  edit self,
+  log: [Operation],
+  position: Size,
+  request: Request,
+  edit scratch: Scratch,
+) -> Answer {
   require position <= log.size and request is not :profile(_, _)
   proved require @fit(log)
   claim reflects(result, log[..position], request) and @fit(log)
@@ -49,7 +47,14 @@ pub fn Answers.at(edit self, log: [Operation], position: Size, request: Request)
   question = Question { position, request }
   if @known.get(question) is some(answer) { return answer }
 
-  answer = answer_after(log[..position], request, edit @scratch)
+  var field = Contents {}  // A field has no notes to share.
+  edit contents = if request is :read_notes(farmer) {
+    scratch.get_or_insert_by(farmer, () => Contents {})
+  } else {
+    field
+  }
+
+  answer = answer_after(log[..position], request, edit contents)
   @log = proof_only(log)
   @known[question] = answer
   answer

@@ -28,17 +28,21 @@ pub spec fn Cuts.has_the_sizes_of(self, other: Cuts) -> Bool {
   }
 }
 
+// It knows just the fields in these logs, and cuts every profile where they end.
+pub spec fn Cuts.open_with(self, logs: Map<Key, List<Operation>>) -> Bool {
+  every farmer: Text {
+    every name: Text { @knows(farmer, name) == logs.has(:field(farmer, name)) }
+  }
+    and every slot: Slot {
+      every name: Text {
+        @size(slot, name) == (logs.get(:field(slot.farmer, name))?.size else 0)
+      }
+    }
+}
+
 // For a view that begins with these logs.
 pub fn Cuts.new(logs: Map<Key, List<Operation>> = Map()) -> Cuts {
-  claim every farmer: Text {
-    every name: Text { result.knows(farmer, name) == logs.has(:field(farmer, name)) }
-  }
-
-  claim every slot: Slot {
-    every name: Text {
-      result.size(slot, name) == (logs.get(:field(slot.farmer, name))?.size else 0)
-    }
-  }
+  claim result.open_with(logs)
 
   var fields = Map<Text, Map<Text, Field>>()
   for key, log in logs {

@@ -22,7 +22,7 @@ fn Replica.order_profile(
   position = @records.get(:profiles(farmer))?.position(operation.id)
     else @take_profile(operation, farmer, named, edit out)
   slot = Slot { farmer, position }
-  if not @waits.has(slot) { @answer_profile(slot, edit out) }
+  if not @tenure().waits.has(slot) { @answer_profile(slot, edit out) }
 }
 
 // Returns the profile's position among the farmer's.
@@ -60,7 +60,7 @@ fn Replica.order_fields(edit self, farmer: Text, named: [Text]) -> (Cut, Map<Key
   }
 
   var cut = Cut(), grown = Map<Key, Size>()
-  names = @cuts.covered(farmer, named)
+  names = @tenure().cuts.covered(farmer, named)
   for done, name in names {
     invariant (old self).only_orders_fields_in(self, farmer, named)
     invariant (old self).moves_on_to(self)
@@ -80,14 +80,14 @@ fn Replica.order_fields(edit self, farmer: Text, named: [Text]) -> (Cut, Map<Key
 }
 
 fn Replica.order_arrivals(edit self, key: Key) {
-  claim (old self).only_orders_in(self) and identical(@cuts, old @cuts)
+  claim (old self).only_orders_in(self) and (old self).keeps_cuts_in(self)
   claim @record(key).arrivals.is_empty() and @record(key).holds_only((old self).record(key))
   claim every other: Key {
     other == key or identical(@record(other), (old self).record(other))
   }
 
-  :leading(progress) = edit @role else panic("only a leader orders")
-  progress.grew(key, @records[key].log.size)
+  :leading(tenure) = edit @role else panic("only a leader orders")
+  tenure.progress.grew(key, @records[key].log.size)
   @records[key].order_arrivals()
 }
 
@@ -114,16 +114,16 @@ fn Replica.log_profile(edit self, operation: Operation, farmer: Text, take cut: 
     }
   }
 
-  :leading(progress) = edit @role else panic("only a leader orders")
+  :leading(tenure) = edit @role else panic("only a leader orders")
   key = Key.profiles(farmer)
   position = @records.get_or_insert(key, Record()).order(operation)
-  progress.grew(key, position)
-  @cuts.keep(Slot { farmer, position }, cut)
+  tenure.progress.grew(key, position)
+  tenure.cuts.keep(Slot { farmer, position }, cut)
   position
 }
 
 fn Replica.answer_profiles(edit self, slots: [Slot], edit out: Outbox) {
-  claim identical(self, Replica { ..old self, answers: @answers, waits: @waits })
+  claim (old self).only_answers_in(self)
   claim @sent_truly(old out, out)
 
   for slot in slots { @answer_profile(slot, edit out) }
@@ -131,19 +131,20 @@ fn Replica.answer_profiles(edit self, slots: [Slot], edit out: Outbox) {
 
 // Answers if a majority has stored the profile and all that it shows, and otherwise waits for that.
 fn Replica.answer_profile(edit self, slot: Slot, edit out: Outbox) {
-  claim identical(self, Replica { ..old self, answers: @answers, waits: @waits })
+  claim (old self).only_answers_in(self)
   claim @sent_truly(old out, out)
 
   operation = @records[:profiles(slot.farmer)].log[slot.position]
   :profile(_, named) = operation.request else panic("only profiles are logged there")
-  names = @cuts.covered(slot.farmer, named)
+  names = @tenure().cuts.covered(slot.farmer, named)
   unmet = @unmet_needs(slot, names)
   if unmet.is_empty() {
     answer = Answer.profile(@fields_at(slot, names))
     prove @can_answer(:profiles(slot.farmer), slot.position, operation.id, answer)
     out.packets.push(:to_sender(operation.id, :answered(@view, answer)))
   } else {
-    @waits.add(slot, unmet)
+    :leading(tenure) = edit @role else panic("only a leader answers")
+    tenure.waits.add(slot, unmet)
   }
 }
 
@@ -156,7 +157,7 @@ fn Replica.unmet_needs(self, slot: Slot, names: [Text]) -> List<Need> {
 
   var unmet = List<Need>()
   for name in names {
-    field = Need { key: :field(slot.farmer, name), size: @cuts.size(slot, name) }
+    field = Need { key: :field(slot.farmer, name), size: @tenure().cuts.size(slot, name) }
     if not @is_met(field) { unmet.push(field) }
   }
 
@@ -168,12 +169,11 @@ fn Replica.unmet_needs(self, slot: Slot, names: [Text]) -> List<Need> {
 fn Replica.is_met(self, need: Need) -> Bool {
   claim result == @has_committed(need.key, need.size)
 
-  :leading(progress) = @role else panic("only a leader answers")
-  need.size <= progress.committed(need.key, @records[need.key].log.size)
+  need.size <= @tenure().progress.committed(need.key, @records[need.key].log.size)
 }
 
 fn Replica.fields_at(edit self, slot: Slot, names: [Text]) -> Fields {
-  claim identical(self, Replica { ..old self, answers: @answers })
+  claim (old self).only_remembers_in(self)
   claim every name in names {
     @cut(slot, name) <= @record(:field(slot.farmer, name)).log.size
   }
@@ -184,7 +184,7 @@ fn Replica.fields_at(edit self, slot: Slot, names: [Text]) -> Fields {
 
   var fields = Fields()
   for done, name in names {
-    invariant identical(self, Replica { ..old self, answers: @answers })
+    invariant (old self).only_remembers_in(self)
     invariant every earlier in names[..done] {
       @cut(slot, earlier) <= @record(:field(slot.farmer, earlier)).log.size
     }
@@ -195,8 +195,10 @@ fn Replica.fields_at(edit self, slot: Slot, names: [Text]) -> Fields {
     }
 
     key = Key.field(slot.farmer, name)
-    edit answers = @answers.get_or_insert_by(key, () => Answers())
-    read = answers.at(@records[key].log, @cuts.size(slot, name), :read_field(slot.farmer, name))
+    :leading(tenure) = edit @role else panic("only a leader answers")
+    size = tenure.cuts.size(slot, name)
+    edit answers = tenure.answers.get_or_insert_by(key, () => Answers())
+    read = answers.at(@records[key].log, size, :read_field(slot.farmer, name), edit @scratch)
     if read is :value(some(value)) { fields[name] = value }
   }
 

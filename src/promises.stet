@@ -48,13 +48,13 @@ pub spec fn Replica.moves_on_to(self, later: Replica) -> Bool {
 
 // How much of `key`'s log this leader believes that `replica` has.
 pub spec fn Replica.confirmed(self, replica: Int, key: Key) -> Int {
-  :leading(progress) = @role else return 0
-  progress.confirmed(replica, key, @record(key).log.size)
+  :leading(tenure) = @role else return 0
+  tenure.progress.confirmed(replica, key, @record(key).log.size)
 }
 
 // This leader believes that a majority has the first `size` entries of `key`'s log.
 pub spec fn Replica.has_committed(self, key: Key, size: Int) -> Bool {
-  @role is :leading(progress) and progress.has_majority(key, @record(key).log.size, size)
+  @role is :leading(tenure) and tenure.progress.has_majority(key, @record(key).log.size, size)
 }
 
 // The answer is the one that operation `id` gets at this position, which a majority has stored.
@@ -78,7 +78,10 @@ pub spec fn Replica.covers(self, slot: Slot, name: Text) -> Bool {
 }
 
 // How many entries of the field's log this leader would show in the profile.
-pub spec fn Replica.cut(self, slot: Slot, name: Text) -> Int { @cuts.size(slot, name) }
+pub spec fn Replica.cut(self, slot: Slot, name: Text) -> Int {
+  :leading(tenure) = @role else return 0
+  tenure.cuts.size(slot, name)
+}
 
 pub spec fn Replica.shown(self, slot: Slot, name: Text) -> [Operation] {
   log = @record(:field(slot.farmer, name)).log
@@ -184,11 +187,40 @@ spec fn Replica.only_called_out(self, was: Outbox, now: Outbox) -> Bool {
   )
 }
 
+// Nothing has changed, except for when this leader last repeated itself.
+spec fn Replica.only_paces_in(self, later: Replica) -> Bool {
+  :leading(was) = @role else return identical(later, self)
+  :leading(now) = later.role else return false
+  identical(later, Replica { ..self, role: :leading(Tenure { ..was, pacer: now.pacer }) })
+}
+
+// Nothing has changed, except for the answers that this leader has worked out.
+spec fn Replica.only_remembers_in(self, later: Replica) -> Bool {
+  :leading(was) = @role else return identical(later, self)
+  :leading(now) = later.role else return false
+  role = Role.leading(Tenure { ..was, answers: now.answers })
+  identical(later, Replica { ..self, role, scratch: later.scratch })
+}
+
+// Nothing has changed, except for those and the profiles that are waiting.
+spec fn Replica.only_answers_in(self, later: Replica) -> Bool {
+  :leading(was) = @role else return identical(later, self)
+  :leading(now) = later.role else return false
+  role = Role.leading(Tenure { ..was, answers: now.answers, waits: now.waits })
+  identical(later, Replica { ..self, role, scratch: later.scratch })
+}
+
+spec fn Replica.keeps_cuts_in(self, later: Replica) -> Bool {
+  @role is :leading(was) and later.role is :leading(now) and identical(now.cuts, was.cuts)
+}
+
 // Nothing has changed, except that more may be committed.
 spec fn Replica.only_commits_in(self, later: Replica) -> Bool {
-  if @role is not :leading(_) { return identical(later, self) }
-
-  identical(later, Replica { ..self, role: later.role, answers: later.answers, waits: later.waits })
+  :leading(was) = @role else return identical(later, self)
+  :leading(now) = later.role else return false
+  identical(later, Replica { ..self, role: later.role, scratch: later.scratch })
+    and identical(now.cuts, was.cuts)
+    and identical(now.pacer, was.pacer)
     and every key: Key {
       every size in 0..=@record(key).log.size {
         if @has_committed(key, size) { later.has_committed(key, size) }
@@ -207,7 +239,7 @@ spec fn Replica.only_orders_in(self, later: Replica) -> Bool {
 
 // It has only ordered updates that it had filed for these fields.
 spec fn Replica.only_orders_fields_in(self, later: Replica, farmer: Text, named: [Text]) -> Bool {
-  @only_orders_in(later) and identical(later.cuts, @cuts) and every key: Key {
+  @only_orders_in(later) and @keeps_cuts_in(later) and every key: Key {
     if key is :field(owner, name) and owner == farmer and asks_for(named, name) {
       later.record(key).holds_only(@record(key))
     } else {
@@ -222,7 +254,7 @@ spec fn is_profile(operation: Operation, farmer: Text, named: [Text]) -> Bool {
 
 // The reports that it has gathered for its view, or that it started the view from.
 pub spec fn Replica.reports(self) -> Map<ReplicaId, Report> {
-  if @role is :gathering(reports) { reports } else { @started_from }
+  if @role is :gathering(reports, _) { reports } else { @started_from }
 }
 
 pub spec fn latest_view(reports: Map<ReplicaId, Report>) -> View {

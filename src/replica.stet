@@ -3,7 +3,7 @@
 part profiles, view_change, promises
 
 import ./advice { Answer, Fields, Id, Key, Operation, Update, asks_for, value_after, reflects }
-import ./answers { Answers }
+import ./answers { Answers, Scratch }
 import ./cuts { Cut, Cuts, Slot }
 import ./pacing { Beat, Pacer }
 import ./progress { Progress }
@@ -13,57 +13,66 @@ import ./record { Record, includes }
 import ./recovery
 import ./waits { Need, Waits }
 
+// A role lasts for one view at most. What it holds goes with it, except that its own report is
+// handed on until a view starts.
 type Role =
   | following
-  | leading(Progress)
-  | joining                                     // waiting for the view's leader to start it
-  | gathering(reports: Map<ReplicaId, Report>)  // the view's leader, before it can start
+  | leading(Tenure)
+  | joining(report: Report?)  // waiting for the view's leader to start it, with what it reported
+  | gathering(reports: Map<ReplicaId, Report>, Pacer)  // the view's leader, before it can start
+
+// All that a leader keeps while it leads a view. A crash ends it too.
+data Tenure {
+  progress: Progress,
+  pacer: Pacer,  // it goes on counting the beats that it began while gathering
+  cuts: Cuts,
+  waits: Waits = Waits(),
+  answers: Map<Key, Answers> = Map(),  // what it has worked out from each record's log
+}
 
 pub type Replica {
   pub readonly cluster: Cluster,
   pub readonly id: ReplicaId,
 
-  // These four survive a crash.
+  // These four are on its disk, and outlive a crash.
   pub readonly view: View = 0,
   pub readonly active_view: View = 0,  // the last view that it followed or led
   pub readonly records: Map<Key, Record> = Map(),
   silence: Silence = 0,
 
   role: Role,
+
+  // These two last for one silence, which a heartbeat, a new view or a crash ends.
   quiet_beats: Size = 0,             // since it last heard from the leader
-  agreeing: Set<ReplicaId> = Set(),  // the others that have missed the leader in this silence
-  last_report: Report? = none,       // kept between views, when nothing that it stores can change
+  agreeing: Set<ReplicaId> = Set(),  // the others that have missed the leader
 
-  // What it has worked out from each record's log in this view.
-  answers: Map<Key, Answers> = Map(),
-
-  // What it needs to answer profiles while it leads. Both begin afresh in each view.
-  cuts: Cuts = Cuts(),
-  waits: Waits = Waits(),
-
-  // How it spaces out its repeats while it leads. It begins afresh in each view too.
-  pacer: Pacer = Pacer(),
+  // This only saves the simulator memory. No answer depends on it, so nothing has to clear it.
+  scratch: Scratch = Map(),
 
   // The reports that it last took over with, which only the claims read.
   started_from: ProofOnly<Map<ReplicaId, Report>> = proof_only(Map()),
 }
   claim @id < @cluster.size and @active_view <= @view
-  claim if @role is :gathering(reports) {
+  claim if @role is :gathering(reports, _) {
     every from, _ in reports { from < @cluster.size }
   }
   // Its role fits its view.
   claim (@role is :following | :leading(_)) == (@active_view == @view)
-  claim (@role is :leading(_) | :gathering(_)) == (@cluster.leader_of(@view) == @id)
-  claim if @role is :leading(progress) { progress.cluster == @cluster and progress.leader == @id }
-  claim if @last_report is some(report) { not @is_active() and @is_shown_by(report) }
-  claim every key, answers in @answers { answers.fit(@record(key).log) }
+  claim (@role is :leading(_) | :gathering(_, _)) == (@cluster.leader_of(@view) == @id)
+  claim if @role is :leading(tenure) {
+    tenure.progress.cluster == @cluster and tenure.progress.leader == @id
+  }
+  claim if @last_report() is some(report) { @is_shown_by(report) }
+  claim if @role is :leading(tenure) {
+    every key, answers in tenure.answers { answers.fit(@record(key).log) }
+  }
   // No update is filed among the profiles.
   claim every farmer: Text { @record(:profiles(farmer)).arrivals.is_empty() }
   // A leader can find all of a farmer's fields.
-  claim if @role is :leading(_) {
+  claim if @role is :leading(tenure) {
     every farmer: Text {
       every name: Text {
-        @cuts.knows(farmer, name) == @records.has(:field(farmer, name))
+        tenure.cuts.knows(farmer, name) == @records.has(:field(farmer, name))
       }
     }
   }
@@ -73,8 +82,15 @@ pub fn Replica.new(cluster: Cluster, id: ReplicaId) -> Replica {
   require id < cluster.size
   claim result.is_new(cluster, id)
 
-  role: Role = if cluster.leader_of(0) == id { :leading(Progress(cluster, id)) } else { :following }
-  Replica { cluster, id, role }
+  if cluster.leader_of(0) != id { return Replica { cluster, id, role: :following } }
+
+  tenure = Tenure { progress: Progress(cluster, id), pacer: Pacer(), cuts: Cuts() }
+  Replica { cluster, id, role: :leading(tenure) }
+}
+
+fn Replica.tenure(self) -> read Tenure {
+  :leading(tenure) = @role else panic("only a leader orders and answers")
+  tenure
 }
 
 pub fn Replica.receive(edit self, message: ToReplica, edit out: Outbox) {
@@ -107,12 +123,12 @@ pub fn Replica.beat(edit self, edit out: Outbox) {
   claim (old self).can_become(self, none, sent_since(old out, out))
   claim @sent_truly(old out, out)
 
-  match @role {
-    :leading(_) | :gathering(_) => {
-      @pacer.tick()
-      @broadcast(:heartbeat(@pacer.beat), edit out)
+  match edit @role {
+    :leading(Tenure { pacer, .. }) | :gathering(_, pacer) => {
+      pacer.tick()
+      @broadcast(:heartbeat(pacer.beat), edit out)
     }
-    :following | :joining => @wait_for_leader(edit out)
+    :following | :joining(_) => @wait_for_leader(edit out)
   }
 }
 
@@ -163,13 +179,13 @@ fn Replica.file(edit self, update: Update, edit out: Outbox) {
   claim @sent_truly(old out, out)
 
   // The new leader may already have this replica's report, and would never learn of the update.
-  if @role is :joining | :gathering(_) {
+  if @role is :joining(_) | :gathering(_, _) {
     out.packets.push(:to_sender(update.id, :declined(@id)))
     return
   }
 
   key = update.request.key()
-  if @role is :leading(_) { @cuts.index_field(key) }
+  if edit @role is :leading(tenure) { tenure.cuts.index_field(key) }
   place = @records.get_or_insert(key, Record()).file(update)
   out.packets.push(:to_sender(update.id, :filed(@id, Filing { view: @view, place })))
 }
@@ -181,16 +197,16 @@ fn Replica.order(edit self, operation: Operation, edit out: Outbox) {
   claim (old self).learned_only(:order(operation), self)
   claim @sent_truly(old out, out)
 
-  :leading(progress) = edit @role else return
+  :leading(tenure) = edit @role else return
   key = operation.request.key()
-  @cuts.index_field(key)
+  tenure.cuts.index_field(key)
   edit record = @records.get_or_insert(key, Record())
   old_size = record.log.size
   position = record.order(operation)
-  progress.owe_answer(operation.id)
+  tenure.progress.owe_answer(operation.id)
 
   if record.log.size > old_size {
-    progress.grew(key, old_size)
+    tenure.progress.grew(key, old_size)
     @announce(key, old_size, operation.id, edit out)
   }
 
@@ -245,22 +261,22 @@ fn Replica.confirm(edit self, follower: ReplicaId, key: Key, stored: Size, edit 
   claim (old self).only_commits_in(self)
   claim @sent_truly(old out, out)
 
-  :leading(progress) = edit @role else return
+  :leading(tenure) = edit @role else return
   log_size = @records[key].log.size
-  was_committed = progress.committed(key, log_size)
-  spec before = progress
-  progress.confirm(follower, key, stored, log_size)
+  was_committed = tenure.progress.committed(key, log_size)
+  spec before = tenure.progress
+  tenure.progress.confirm(follower, key, stored, log_size)
   prove every other: Key {
     every size in 0..=(old self).record(other).log.size {
       if before.has_majority(other, (old self).record(other).log.size, size) {
-        progress.has_majority(other, (old self).record(other).log.size, size)
+        tenure.progress.has_majority(other, (old self).record(other).log.size, size)
       }
     }
   } by {
-    before.majority_stays(progress, other, (old self).record(other).log.size, size)
+    before.majority_stays(tenure.progress, other, (old self).record(other).log.size, size)
   }
 
-  ready = @waits.release(key, was_committed, progress.committed(key, log_size))
+  ready = tenure.waits.release(key, was_committed, tenure.progress.committed(key, log_size))
   @answer_committed(key, was_committed, edit out)
   @answer_profiles(ready, edit out)
 }
@@ -276,15 +292,16 @@ fn Replica.answer_committed(edit self, key: Key, first: Size, edit out: Outbox) 
 
   claim @sent_truly(old out, out)
 
-  :leading(progress) = edit @role else return
+  :leading(tenure) = edit @role else return
   log = @records[key].log
-  for position in first..progress.committed(key, log.size) {
+  for position in first..tenure.progress.committed(key, log.size) {
     invariant (old self).sent_truly(old out, out)
-    invariant old @role is :leading(was) and progress.knows_the_same_as(was)
+    invariant old @role is :leading(was) and tenure.progress.knows_the_same_as(was.progress)
 
     operation = log[position]
-    if progress.settle(operation.id) {
-      answer = @answers.get_or_insert_by(key, () => Answers()).at(log, position, operation.request)
+    if tenure.progress.settle(operation.id) {
+      edit answers = tenure.answers.get_or_insert_by(key, () => Answers())
+      answer = answers.at(log, position, operation.request, edit @scratch)
       prove (old self).can_answer(key, position, operation.id, answer)
       out.packets.push(:to_sender(operation.id, :answered(@view, answer)))
     }
@@ -292,14 +309,14 @@ fn Replica.answer_committed(edit self, key: Key, first: Size, edit out: Outbox) 
 }
 
 fn Replica.resend_missing(edit self, follower: ReplicaId, answered: Beat, edit out: Outbox) {
-  claim identical(self, Replica { ..old self, pacer: @pacer })
+  claim (old self).only_paces_in(self)
   claim @sent_truly(old out, out)
 
-  :leading(progress) = @role else return
-  if progress.lagging_logs(follower).is_empty() { return }
-  if not @pacer.try_repeat(follower, answered) { return }
+  :leading(tenure) = edit @role else return
+  if tenure.progress.lagging_logs(follower).is_empty() { return }
+  if not tenure.pacer.try_repeat(follower, answered) { return }
 
-  for key, stored in progress.lagging_logs(follower) {
+  for key, stored in tenure.progress.lagging_logs(follower) {
     @send(follower, :append(key, stored, copy @records[key].log[stored..]), edit out)
   }
 }

@@ -242,7 +242,7 @@ test "a gathering leader doesn't count a report for an earlier view" {
   bench.tell([1], :peer(2, 6, :complaint(0)))
 
   for id in [2, 3] { bench.tell([1], :peer(id, 1, :report(0, empty))) }
-  expect bench.replicas[1].role is :gathering(_)
+  expect bench.replicas[1].role is :gathering(_, _)
 
   for id in [2, 3] {
     bench.tell([1], :peer(id, 6, :report(0, bench.replicas[id].report())))
@@ -256,7 +256,7 @@ test "a replica doesn't join a view from the start of an earlier one" {
   bench.tell([3], :offer(note(1)))
   bench.tell([3], :peer(2, 2, :heartbeat(0)))
   bench.tell([3], :peer(1, 1, :start(Map())))
-  expect bench.replicas[3].role is :joining
+  expect bench.replicas[3].role is :joining(_)
   expect bench.replicas[3].records[notes_key()].arrivals.has(1)
 }
 
@@ -267,7 +267,7 @@ test "a leader that restarts while it gathers reports calls for the next view" {
   expect bench.replicas[1].view == 2
 
   bench.tell([1], :peer(3, 1, :report(0, bench.replicas[3].report())))
-  expect bench.replicas[1].role is :joining
+  expect bench.replicas[1].role is :joining(_)
 }
 
 test "a follower that restarts keeps its view and what it stored" {

@@ -9,7 +9,8 @@ const beats_before_complaint = 4
 const beats_before_turns = 50
 const complaints_per_beat = 5
 
-// Forgets all that a crash loses. A leader has lost track of its followers, so it stands down.
+// A crash ends the silence that it was counting, and a leader's role: it has lost track of its
+// followers, so it stands down. Any other role holds only what follows from its disk, and is kept.
 pub fn Replica.restart(edit self, edit out: Outbox) {
   claim (old self).can_become(self, none, sent_since(old out, out))
   claim @sent_truly(old out, out)
@@ -29,17 +30,26 @@ fn Replica.trust_leader(edit self) {
 
 fn Replica.answer_heartbeat(edit self, leader: ReplicaId, beat: Beat, edit out: Outbox) {
   @trust_leader()
-  if @role is :joining {
-    report = @last_report else @report()
-    @last_report = report
+  if @role is :joining(_) {
+    report = @report()
+    @role = :joining(report)
     @send(leader, :report(beat, report), edit out)
   } else {
     @send(leader, :alive(beat), edit out)
   }
 }
 
+// Nothing that it stores can change between views, so one copy serves until it starts another.
 fn Replica.report(self) -> Report {
-  Report { active_view: @active_view, records: Frozen.of(@records) }
+  @last_report() else Report { active_view: @active_view, records: Frozen.of(@records) }
+}
+
+fn Replica.last_report(self) -> Report? {
+  match @role {
+    :joining(report) => report
+    :gathering(reports, _) => reports.get(@id)
+    :following | :leading(_) => none
+  }
 }
 
 fn Replica.misses_leader(self) -> Bool { @quiet_beats >= beats_before_complaint }
@@ -72,45 +82,52 @@ fn Replica.count_agreement(edit self, from: ReplicaId, silence: Silence, edit ou
   @broadcast(:moved_on, edit out)
 }
 
-// From here on, this replica stores nothing for an earlier view.
+// Ends its role in the last view. From here on, it stores nothing for an earlier one.
 fn Replica.enter_view(edit self, view: View, edit out: Outbox) {
   proved require view > @view
   claim @sent_truly(old out, out)
   claim @cluster.size == 1 or @only_called_out(old out, out)
 
   @trust_leader()
-  @view = view
   if @cluster.leader_of(view) != @id {
-    @role = :joining
+    @role = :joining(@last_report())
+    @view = view
     return
   }
 
-  @role = :gathering(Map())
-  @pacer = Pacer()
-  @broadcast(:heartbeat(@pacer.beat), edit out)
-  @collect_report(@id, @report(), edit out)
+  (report, pacer) = (@report(), Pacer())
+  @role = :gathering(Map(), pacer)
+  @view = view
+  @broadcast(:heartbeat(pacer.beat), edit out)
+  @collect_report(@id, report, edit out)
 }
 
 fn Replica.collect_report(edit self, from: ReplicaId, report: Report, edit out: Outbox) {
-  proved require from < @cluster.size
+  proved require from < @cluster.size and (from != @id or @is_shown_by(report))
   claim @sent_truly(old out, out)
 
-  :gathering(reports) = edit @role else return
+  :gathering(reports, pacer) = edit @role else return
   reports[from] = report
-  if reports.size >= @cluster.majority() { @take_over(copy reports, edit out) }
+  if reports.size >= @cluster.majority() { @take_over(copy reports, copy pacer, edit out) }
 }
 
 // For a follower that reports once the view has started.
 fn Replica.resend_start(edit self, follower: ReplicaId, answered: Beat, edit out: Outbox) {
   proved require @role is :leading(_)
-  claim identical(self, Replica { ..old self, pacer: @pacer })
+  claim (old self).only_paces_in(self)
   claim @sent_truly(old out, out)
 
-  if @pacer.try_repeat(follower, answered) { @send(follower, :start(@logs()), edit out) }
+  :leading(tenure) = edit @role else panic("only a leader starts a view")
+  if tenure.pacer.try_repeat(follower, answered) { @send(follower, :start(@logs()), edit out) }
 }
 
-fn Replica.take_over(edit self, reports: Map<ReplicaId, Report>, edit out: Outbox) {
-  proved require @role is :gathering(_)
+fn Replica.take_over(
+  edit self,
+  reports: Map<ReplicaId, Report>,
+  take pacer: Pacer,
+  edit out: Outbox,
+) {
+  proved require @role is :gathering(_, _)
   proved require every from, _ in reports { from < @cluster.size }
   proved require reports.size >= @cluster.majority()
   claim @role is :leading(_) and @view == old @view
@@ -151,7 +168,7 @@ fn Replica.take_over(edit self, reports: Map<ReplicaId, Report>, edit out: Outbo
   }
 
   @started_from = proof_only(reports)
-  @start_view(logs, :leading(progress))
+  @start_view(logs, :leading(Tenure { progress, pacer, cuts: Cuts(logs) }))
   for id in reporters {
     if id != @id { @send(id, :start(copy logs), edit out) }
   }
@@ -212,7 +229,7 @@ fn Replica.follow(edit self, logs: Map<Key, List<Operation>>, edit out: Outbox) 
   claim @sent_truly(old out, out)
 
   // A repeat must not wipe what has been filed since.
-  if @role is not :joining { return }
+  if @role is not :joining(_) { return }
 
   @start_view(logs, :following)
   @send(@cluster.leader_of(@view), :stored(logs.map((key, log) => (key, log.size))), edit out)
@@ -221,7 +238,11 @@ fn Replica.follow(edit self, logs: Map<Key, List<Operation>>, edit out: Outbox) 
 fn Replica.start_view(edit self, logs: Map<Key, List<Operation>>, take role: Role) {
   proved require not @is_active()
   proved require if @leads(@view) {
-    role is :leading(progress) and progress.cluster == @cluster and progress.leader == @id
+    role is :leading(tenure)
+      and tenure.progress.cluster == @cluster
+      and tenure.progress.leader == @id
+      and tenure.cuts.open_with(logs)
+      and tenure.answers.is_empty()
   } else {
     role is :following
   }
@@ -237,10 +258,6 @@ fn Replica.start_view(edit self, logs: Map<Key, List<Operation>>, take role: Rol
 
   @records = Map.of_pairs(logs.map((key, log) => (key, Record(log))))
   @active_view = @view
-  @last_report = none
-  @cuts = if role is :leading(_) { Cuts(logs) } else { Cuts() }
-  @waits = Waits()
-  for _, edit answers in @answers { answers.forget() }
   @role = role
 }
 

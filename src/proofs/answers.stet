@@ -59,6 +59,8 @@ proof fn committed_was_stored(run: Run, reply: Reply, size: Int) {
   keeps_its_name(run, reply.by, reply.at)
   log_follows_order(run, reply.by, reply.at, key)
   spec operations = state.record(key).log[..size]
+  prove 2 * range_list(0, run.cluster.size).count(id => state.confirmed(id, key) >= size)
+    > run.cluster.size
   prove every id in 0..run.cluster.size {
     if state.confirmed(id, key) >= size { run.stored(id, reply, operations) }
   } by {
