@@ -21,7 +21,6 @@ pub type Sender {
   patience: Patience,                // as it stood when the operation was sent
   declined: Set<ReplicaId> = Set(),  // those that said they can't file its update
   phase: Phase,
-  retries: Size = 0,  // how often it has asked the leader again
 }
   claim (@phase == :asking_leader(:reveals_data)) == @operation.request.reveals_data()
   claim if @phase is :offering(filings) { filings.size == @cluster.size }
@@ -161,29 +160,34 @@ const round_trip_ms = 2 * latency_ms
 const quick_timeout_ms = 30
 const retry_ms = 60
 
-pub type Alarm = replies_due | time_out | retry
+// The times that it sends one message are numbered from 0.
+pub type Round = Size
 
-// Whether to send its message now, and when to wake it. An alarm rings behind all that's already
-// due in its millisecond, and setting one doesn't cancel another.
-pub data Plan { sends: Bool, wait_ms: Size, alarm: Alarm }
+pub type Alarm = replies_due | time_out | retry(Round)
 
-const ask_leader = Plan { sends: true, wait_ms: retry_ms, alarm: :retry }
+// Which round of its message to send now, if any, and when to wake it. An alarm rings behind all
+// that's already due in its millisecond, and setting one doesn't cancel another.
+pub data Plan { send: Round?, wait_ms: Size, alarm: Alarm }
+
+fn ask_leader(round: Round) -> Plan {
+  Plan { send: round, wait_ms: retry_ms, alarm: :retry(round + 1) }
+}
 
 pub fn Sender.first_plan(self) -> Plan {
-  if not @is_offering() { return ask_leader }
+  if not @is_offering() { return ask_leader(0) }
 
   // If every replica is excused, there's no reply to go by. One round trip lets it still be quick.
   if @can_go_ahead() {
-    return Plan { sends: true, wait_ms: round_trip_ms, alarm: :replies_due }
+    return Plan { send: 0, wait_ms: round_trip_ms, alarm: :replies_due }
   }
 
-  Plan { sends: true, wait_ms: quick_timeout_ms, alarm: :time_out }
+  Plan { send: 0, wait_ms: quick_timeout_ms, alarm: :time_out }
 }
 
 // After replies that didn't settle it. To go ahead, it times out at the end of this millisecond,
 // since other replies in it may still make the update quick. None can once the leader is asked.
 pub fn Sender.plan_after_replies(self) -> Plan? {
-  if @can_go_ahead() { Plan { sends: false, wait_ms: 0, alarm: :time_out } } else { none }
+  if @can_go_ahead() { Plan { send: none, wait_ms: 0, alarm: :time_out } } else { none }
 }
 
 pub fn Sender.wake(edit self, alarm: Alarm) -> Plan? {
@@ -194,14 +198,11 @@ pub fn Sender.wake(edit self, alarm: Alarm) -> Plan? {
     :time_out => {
       if not @is_offering() { return none }  // It has already gone ahead.
       @time_out()
-      ask_leader
+      ask_leader(0)
     }
-    :retry => {
-      @retries += 1
-      ask_leader
-    }
+    :retry(round) => ask_leader(round)
   }
 }
 
-// Whether to send to a replica with this lag now. One with a long lag is left out of some retries.
-pub fn Sender.sends_to(self, lag_ms: Size) -> Bool { pacing.is_due(@retries, lag_ms / retry_ms) }
+// Whether this round goes to a replica with this lag. A long lag leaves it out of some later ones.
+pub fn is_sent_to(round: Round, lag_ms: Size) -> Bool { pacing.is_due(round, lag_ms / retry_ms) }

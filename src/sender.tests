@@ -69,29 +69,23 @@ test "told of no excuse, a sender doesn't go ahead even when every replica has r
 
 test "an update is offered for 30 ms, and then the leader is asked every 60" {
   var sender = Sender(five, note(1))
-  asking = Plan { sends: true, wait_ms: 60, alarm: :retry }
-  expect sender.first_plan() == Plan { sends: true, wait_ms: 30, alarm: :time_out }
+  asking = Plan { send: 0, wait_ms: 60, alarm: :retry(1) }
+  expect sender.first_plan() == Plan { send: 0, wait_ms: 30, alarm: :time_out }
   expect sender.wake(:time_out) == asking and sender.message() == :order(note(1))
   expect sender.wake(:time_out) is none
-  expect sender.wake(:retry) == asking
+  expect sender.wake(:retry(1)) == Plan { send: 1, wait_ms: 60, alarm: :retry(2) }
   expect Sender(five, question(1)).first_plan() == asking
 }
 
 test "a sender with no one to wait for times out at the end of one round trip" {
   var sender = Sender(five, note(1), :until_replies(Set.of([0, 1, 2, 3, 4])))
-  expect sender.first_plan() == Plan { sends: true, wait_ms: 10, alarm: :replies_due }
-  expect sender.wake(:replies_due) == Plan { sends: false, wait_ms: 0, alarm: :time_out }
+  expect sender.first_plan() == Plan { send: 0, wait_ms: 10, alarm: :replies_due }
+  expect sender.wake(:replies_due) == Plan { send: none, wait_ms: 0, alarm: :time_out }
 }
 
 // Which of the first request and its five retries go to a replica with this lag.
 fn rounds_sent(lag_ms: Size) -> List<Int> {
-  var sender = Sender(five, question(1)), rounds = List<Int>()
-  for round in 0..6 {
-    if sender.sends_to(lag_ms) { rounds.push(round) }
-    _ = sender.wake(:retry)
-  }
-
-  rounds
+  List.filled_by(6, round => round).filter(round => is_sent_to(round, lag_ms))
 }
 
 test rounds_sent {

@@ -9,7 +9,7 @@ import ./protocol { Outbox, Packet, ToSender }
 import ./quorum { Cluster, ReplicaId, View }
 import ./replica { Replica }
 import ./scenario { Action, Step }
-import ./sender { Alarm, Plan, Sender }
+import ./sender { Alarm, Plan, Sender, is_sent_to }
 
 const beat_ms = 20
 
@@ -167,11 +167,11 @@ fn Simulation.start_call(edit self, request: Request) {
 }
 
 fn Simulation.carry_out(edit self, id: Id, plan: Plan) {
-  if plan.sends {
+  if plan.send is some(round) {
     message = @senders[id].message()
     for to in 0..@replicas.size {
       // The lag stands in for what a real sender's connection would have measured.
-      if @senders[id].sends_to(@network.lag_of(to)) { @transmit(:to_replica(to, copy message)) }
+      if is_sent_to(round, @network.lag_of(to)) { @transmit(:to_replica(to, copy message)) }
     }
   }
 
