@@ -47,15 +47,17 @@ pub fn Answers.at(
   question = Question { position, request }
   if @known.get(question) is some(answer) { return answer }
 
-  var field = Contents {}  // A field has no notes to share.
-  edit contents = if request is :read_notes(farmer) {
-    scratch.get_or_insert_by(farmer, () => Contents {})
-  } else {
-    field
-  }
-
-  answer = answer_after(log[..position], request, edit contents)
+  answer = replay(log[..position], request, edit scratch)
   @log = proof_only(log)
   @known[question] = answer
   answer
+}
+
+fn replay(earlier: [Operation], request: Request, edit scratch: Scratch) -> Answer {
+  if request is :read_notes(farmer) {
+    return answer_after(earlier, request, edit scratch.get_or_insert_by(farmer, () => Contents {}))
+  }
+
+  var field = Contents {}  // It has no notes to share.
+  answer_after(earlier, request, edit field)
 }
