@@ -1,9 +1,7 @@
 // When a sender goes ahead without excused replicas, judged from the scenario and the timeline.
 import random
-import ./history { Call, History }
-import ./quorum { Cluster }
-import ./scenario
-import ./simulator
+import ./history { History }
+import ./playing { play, route_of, took_ms }
 
 test "`excuse none` only ends the wait for the whole time once a replica has been excused" {
   var patience = Patience.whole_time
@@ -22,7 +20,7 @@ test "`excuse none` only ends the wait for the whole time once a replica has bee
 // How one replica stands for a whole run.
 data Standing { is_up: Bool, is_excused: Bool, lag: Int = 0 }
 
-fn play(standings: [Standing], requests: Str) -> History {
+fn play_with(standings: [Standing], requests: Str) -> History {
   var script = "", excused = ""
   for id, standing in standings {
     script.add(if standing.is_up { "0 lag r{id} {standing.lag}\n" } else { "0 crash r{id}\n" })
@@ -30,10 +28,7 @@ fn play(standings: [Standing], requests: Str) -> History {
   }
 
   script.add("0 excuse {if excused.is_empty() { "none" } else { excused }}\n{requests}")
-  cluster = Cluster { size: u8(standings.size) }
-  history = simulator.run(cluster, scenario.parse(script, cluster), 1)
-  expect history.violations == []
-  history
+  play(script, u8(standings.size))
 }
 
 // The large quorum for each size of cluster, from 1.
@@ -63,7 +58,7 @@ fn happenings(history: History) -> List<Happening> {
   var found = List<Happening>()
   for entry in history.timeline {
     if entry.event is :decided(_, :ordered(_, _, _)) { found.push(:ordered(entry.at)) }
-    if entry.event is :finished(id) and history.calls[id].finish?.outcome.route is some(:quick(_)) {
+    if entry.event is :finished(id) and route_of(history, id) is some(:quick(_)) {
       found.push(:quick_receipt(entry.at))
     }
   }
@@ -81,7 +76,8 @@ fn check_one_note(seed: Int) {
     })
   }
 
-  expect (seed, happenings(play(standings, "0 note amina rust"))) == (seed, [expected(standings)])
+  expect (seed, happenings(play_with(standings, "0 note amina rust")))
+    == (seed, [expected(standings)])
 }
 
 test "in fixed clusters, a note is quick or is ordered just when the model says" {
@@ -91,10 +87,6 @@ test "in fixed clusters, a note is quick or is ordered just when the model says"
 
 test "in any cluster, a note is quick or is ordered just when the model says" (seed: Int) {
   check_one_note(seed)
-}
-
-fn took_ms(history: History, call: Call) -> Int? {
-  history.timeline[(try call.finish).at].at - history.timeline[call.sent].at
 }
 
 const updates: List<Text> = ["note amina rust", "set amina crop rice", "set amina crop beans"]
@@ -117,10 +109,10 @@ fn check_sound_network(size: Int, seed: Int, has_questions: Bool) {
     now += rng.below(8)
   }
 
-  history = play(standings, script)
+  history = play_with(standings, script)
   can_be_quick = size - down.size >= quick_needs[size - 1]
   for id, call in history.calls {
-    took = took_ms(history, call) else panic("seed {seed}: #{id} was unanswered")
+    took = took_ms(history, id) else panic("seed {seed}: #{id} was unanswered")
     if call.operation.request.reveals_data() {
       expect (seed, id, took) == (seed, id, if size == 1 { 10 } else { 20 })
     } else if has_questions {
@@ -163,10 +155,8 @@ fn check_comeback(size: u8, seed: Int) {
   script.add("{back_at} excuse {excused}\n")
   for at in back_at..back_at + 40 { script.add("{at} {updates[rng.below(updates.size)]}\n") }
 
-  cluster = Cluster { size }
-  history = simulator.run(cluster, scenario.parse(script, cluster), 1)
-  expect history.violations == []
-  late = history.calls.filter((_, call) => not (took_ms(history, call) is some(0..=30)))
+  history = play(script, size)
+  late = history.calls.filter((id, _) => not (took_ms(history, id) is some(0..=30)))
   expect (seed, late.keys()) == (seed, [])
 }
 

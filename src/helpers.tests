@@ -1,5 +1,6 @@
 import ./advice { Answer, Id, Key, Operation, Update }
 import ./notes { Notebook }
+import ./record { Record }
 
 // The tests of single modules all use this one record.
 pub fn notes_key() -> Key { :notes("amina") }
@@ -19,6 +20,13 @@ pub fn profile(id: Id, named: [Text] = []) -> Operation {
 pub fn profile_answer(fields: List<(Text, Text)>) -> Answer { :profile(Map.of_pairs(fields)) }
 
 pub fn ids(operations: [Operation]) -> List<Id> { operations.map(operation => operation.id) }
+
+// A record with this log, at which these notes have then arrived.
+pub fn holding(arrived: [Id], log: [Operation] = []) -> Record {
+  var record = Record.new(log)
+  for id in arrived { _ = record.file(note(id)) }
+  record
+}
 
 pub fn notes_answer(texts: [Text]) -> Answer {
   var notebook = Notebook()

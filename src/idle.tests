@@ -1,23 +1,13 @@
 // What time costs when nothing is waiting. The bytes that a run allocates stand in for its running
 // time, since they're the same on every machine.
 import random
-import sim
+import ./playing { bytes_to_play }
 import ./quorum { Cluster }
-import ./scenario
-import ./simulator
 
 // Notes for a few farmers, some of which are ordered. All are answered by 1000 ms.
 fn morning(count: Int) -> Text {
   notes = List.filled_by(count, i => "{i} note farmer{i % 10} aphids in plot {i}\n")
   notes.join("") + "{count} read farmer0 notes\n"
-}
-
-fn bytes_to_play(cluster: Cluster, script: Str) -> Int {
-  steps = scenario.parse(script, cluster)
-  sim.bytes_allocated(() => {
-    history = simulator.run(cluster, steps, 1)
-    expect history.violations == [] and history.calls.all((_, call) => call.finish is not none)
-  })
 }
 
 // What one more second costs, once the cluster has had five to settle. No step is after 2000 ms.

@@ -1,26 +1,18 @@
 // A busy record's memory should grow with the scenario, and not with its square. These tests count
 // all that a run allocates, freed or not, which is an upper limit on what it holds at once.
 import random
-import sim
+import ./playing { bytes_to_play }
 import ./quorum { Cluster }
-import ./report
 import ./scenario
-import ./simulator
 import ./workload
 
-fn bytes_to_play(script: Str) -> Int {
-  cluster = Cluster { size: 3 }
-  steps = scenario.parse(script, cluster)
-  sim.bytes_allocated(() => {
-    history = simulator.run(cluster, steps, 1)
-    expect history.violations == [] and history.calls.all((_, call) => call.finish is not none)
-    _ = report.timeline(cluster, history) + report.summary(history)
-  })
+fn memory_for(script: Str) -> Int {
+  bytes_to_play(Cluster { size: 3 }, script, with_report: true)
 }
 
 // Twice the size may take a little more than twice the bytes, since lists grow in jumps.
 fn expect_steady_growth(size: Int, script_of_size: fn(Int) -> Text) {
-  percent = 100 * bytes_to_play(script_of_size(2 * size)) / bytes_to_play(script_of_size(size))
+  percent = 100 * memory_for(script_of_size(2 * size)) / memory_for(script_of_size(size))
   expect percent <= 220
 }
 
@@ -82,7 +74,7 @@ test "however notes, reads and faults are mixed, twice as many take twice the me
 
 fn bytes_for_mix(profiles: workload.Count) -> Int {
   steps = workload.generate(Cluster { size: 3 }, 3000, 10, 1, profiles)
-  bytes_to_play(steps.map(scenario.step_text).join("\n"))
+  memory_for(steps.map(scenario.step_text).join("\n"))
 }
 
 test "a profile for every ten random operations adds no more than half to the memory" {

@@ -1,10 +1,4 @@
-import ./helpers { ids, note, question }
-
-fn with_arrivals(arrived: [Id]) -> Record {
-  var record = Record.new()
-  for id in arrived { _ = record.file(note(id)) }
-  record
-}
+import ./helpers { holding, ids, note, question }
 
 test "filing orders nothing, and a repeat keeps its place" {
   var record = Record.new()
@@ -16,7 +10,7 @@ test "filing orders nothing, and a repeat keeps its place" {
 }
 
 test "a question is ordered once, behind every arrival" {
-  var record = with_arrivals([7, 3])
+  var record = holding([7, 3])
   expect record.order(question(9)) == 2
   expect record.file(note(4)) == 3
   expect record.order(question(9)) == 2
@@ -25,7 +19,7 @@ test "a question is ordered once, behind every arrival" {
 }
 
 test "ordering an update leaves later arrivals unordered" {
-  var record = with_arrivals([7, 3, 4])
+  var record = holding([7, 3, 4])
   expect record.order(note(3)) == 1
   expect ids(record.log) == [7, 3]
   expect record.arrivals.keys() == [4]
@@ -38,14 +32,14 @@ test "a late copy of an ordered update isn't filed again" {
 }
 
 test "a replica that missed an update is back in step once the record is ordered" {
-  var leader = with_arrivals([1, 2]), follower = with_arrivals([2])
+  var leader = holding([1, 2]), follower = holding([2])
   _ = leader.order(question(3))
   follower.extend(leader.log)
   expect follower.file(note(4)) == leader.file(note(4))
 }
 
 test "ordering every arrival takes no place of its own" {
-  var record = with_arrivals([7, 3])
+  var record = holding([7, 3])
   for _ in 0..2 { record.order_arrivals() }
   expect ids(record.log) == [7, 3]
   expect record.arrivals.is_empty()

@@ -1,13 +1,7 @@
-import ./helpers { ids, note, question }
+import ./helpers { holding, ids, note, question }
 import ./quorum { Filing }
 
 const five = Cluster { size: 5 }
-
-fn holding(arrived: [Id], log: [Operation] = []) -> Record {
-  var record = Record.new(log)
-  for id in arrived { _ = record.file(note(id)) }
-  record
-}
 
 // Rebuilds from three of five replicas.
 fn rebuilt(a: Record, b: Record, c: Record) -> List<Id> {

@@ -1,5 +1,7 @@
 import ./advice { Answer, Id }
-import ./helpers { ids, note, notes_answer, notes_key, profile, profile_answer, question, set }
+import ./helpers {
+  holding, ids, note, notes_answer, notes_key, profile, profile_answer, question, set,
+}
 import ./protocol { ToSender }
 
 // Five replicas whose messages to each other arrive at once, unless either end is cut off.
@@ -176,8 +178,7 @@ test "a leader that restarts hands over, and what it had acknowledged survives" 
 }
 
 test "the account of a rebuild leaves out what another replica had already ordered" {
-  var behind = Record()
-  for id in [1, 2] { _ = behind.file(note(id)) }
+  behind = holding([1, 2])
   var ahead = Record([note(1)])
   expect describe_rebuild(notes_key(), [0], [ahead], [note(1)]) is none
 

@@ -1,33 +1,18 @@
 import random
-import ./advice { Answer }
 import ./audit { Violation }
 import ./helpers { note, notes_answer, profile_answer }
+import ./playing { answer_to, play, route_of, took_ms }
 import ./scenario
-import ./sender { Outcome, Route }
+import ./sender { Outcome }
 import ./workload
-
-fn play(script: Str, size: u8 = 5) -> History {
-  cluster = Cluster { size }
-  history = run(cluster, scenario.parse(script, cluster), 1)
-  expect history.violations == []
-  history
-}
-
-fn History.route(self, id: Id) -> Route? { @calls[id].finish?.outcome.route }
-fn History.answer(self, id: Id) -> Answer? { @calls[id].finish?.outcome.answer }
-
-fn History.took_ms(self, id: Id) -> Int? {
-  finish = try @calls[id].finish
-  @timeline[finish.at].at - @timeline[@calls[id].sent].at
-}
 
 test "an update takes one round trip, and a question two" {
   history = play("0 note amina rust\n20 read amina notes", each(3, 4, 5, 9))
-  expect history.route(1) is some(:quick(_))
-  expect history.took_ms(1) == 10
-  expect history.route(2) == :slow(:reveals_data)
-  expect history.took_ms(2) == 20
-  expect history.answer(2) == notes_answer(["rust"])
+  expect route_of(history, 1) is some(:quick(_))
+  expect took_ms(history, 1) == 10
+  expect route_of(history, 2) == :slow(:reveals_data)
+  expect took_ms(history, 2) == 20
+  expect answer_to(history, 2) == notes_answer(["rust"])
 }
 
 test "only the updates that a question affects get ordered" {
@@ -38,7 +23,7 @@ test "only the updates that a question affects get ordered" {
     60 set amina town Kisumu
     80 change amina town Kisumu Eldoret
     """)
-  expect history.answer(5) == :changed
+  expect answer_to(history, 5) == :changed
   expect history.unordered == [1, 2, 3]
 }
 
@@ -51,9 +36,9 @@ test "the quick path can spare one replica of five, and the slow path two" {
     200 crash r2
     200 note amina three
     """)
-  expect history.route(1) == :quick(:same_place(4, 0))
-  expect history.route(2) == :slow(:fell_back(:too_few(3)))
-  expect history.route(3) is none
+  expect route_of(history, 1) == :quick(:same_place(4, 0))
+  expect route_of(history, 2) == :slow(:fell_back(:too_few(3)))
+  expect route_of(history, 3) is none
 }
 
 // When r0 is asked to order something before this time, whether or not it's up to hear it.
@@ -89,21 +74,21 @@ const crossed_notes = "0 lag r1 4\n0 note amina one\n1 lag r1 0\n1 note amina tw
 test "updates that cross on the way are still quick if every replica has them" {
   history =
     play("0 lag r2 4\n0 lag r1 4\n0 note amina one\n1 lag r1 0\n1 lag r2 0\n1 note amina two")
-  expect history.route(1) == :quick(:every_replica)
-  expect history.route(2) == :quick(:every_replica)
+  expect route_of(history, 1) == :quick(:every_replica)
+  expect route_of(history, 2) == :quick(:every_replica)
   expect history.unordered == [1, 2]
 }
 
 test "with a replica down, crossed updates go to the leader, and the next is quick again" {
   history = play("0 crash r4\n{crossed_notes}\n100 note amina three")
-  expect history.route(1) == :slow(:fell_back(:places_differ))
-  expect history.route(2) == :slow(:fell_back(:places_differ))
-  expect history.route(3) == :quick(:same_place(4, 2))
+  expect route_of(history, 1) == :slow(:fell_back(:places_differ))
+  expect route_of(history, 2) == :slow(:fell_back(:places_differ))
+  expect route_of(history, 3) == :quick(:same_place(4, 2))
 }
 
 test "if every replica replied, but one from an old view, that's the reason for going slow" {
   history = play("0 split r0\n200 lag r2 4\n200 note amina one\n201 lag r2 0\n201 note amina two")
-  expect history.route(1) == :slow(:fell_back(:views_differ))
+  expect route_of(history, 1) == :slow(:fell_back(:views_differ))
 }
 
 // Replica 1 files the note just before it takes over, and the others just after.
@@ -118,7 +103,7 @@ test "a leader that replied before it took over isn't called silent" {
     63 lag r3 0
     63 lag r4 0
     """)
-  expect history.route(1) == :slow(:fell_back(:views_differ))
+  expect route_of(history, 1) == :slow(:fell_back(:views_differ))
 }
 
 test "the replacement keeps two receipts in order, though it got the updates the other way round" {
@@ -130,8 +115,8 @@ test "the replacement keeps two receipts in order, though it got the updates the
     60 crash leader
     70 read amina crop
     """)
-  expect history.route(1) is some(:quick(_)) and history.route(2) is some(:quick(_))
-  expect history.answer(3) == :value("beans")
+  expect route_of(history, 1) is some(:quick(_)) and route_of(history, 2) is some(:quick(_))
+  expect answer_to(history, 3) == :value("beans")
 }
 
 test "a leader that's cut off doesn't answer from stale data" {
@@ -141,7 +126,7 @@ test "a leader that's cut off doesn't answer from stale data" {
     300 set amina crop beans
     400 read amina crop
     """)
-  expect history.answer(3) == :value("beans")
+  expect answer_to(history, 3) == :value("beans")
 }
 
 // The last read needs r4, so it has to have caught up by then.
@@ -156,14 +141,14 @@ test "a slow follower misses nothing for being sent less" {
     70100 crash r3
     70100 read amina notes
     """)
-  expect history.took_ms(2) == 20 and history.took_ms(3) == 50 and history.took_ms(4) == 20
-  expect history.answer(4) == notes_answer(["rust", "blight"])
+  expect took_ms(history, 2) == 20 and took_ms(history, 3) == 50 and took_ms(history, 4) == 20
+  expect answer_to(history, 4) == notes_answer(["rust", "blight"])
 }
 
 test "a leader that hears late takes its lag twice, however its senders repeat" {
   history = play("0 lag r0 3000\n0 note amina rust\n4000 read amina notes\n20000 heal")
-  expect history.route(1) == :slow(:fell_back(:leader_silent))
-  expect history.took_ms(1) == 6050 and history.took_ms(2) == 6020
+  expect route_of(history, 1) == :slow(:fell_back(:leader_silent))
+  expect took_ms(history, 1) == 6050 and took_ms(history, 2) == 6020
 }
 
 test "a cluster of any size is back at once when a long outage ends" {
@@ -172,7 +157,7 @@ test "a cluster of any size is back at once when a long outage ends" {
   crashes = List.filled_by(size, id => "100 crash r{id}\n").join("")
   restarts = "1000 restart r0\n1000 restart r1\n60000 restart all\n"
   history = play("{notes}{crashes}{restarts}60300 read farmer7 notes", size)
-  expect history.answer(101) == notes_answer(["rust"]) and history.took_ms(101) == 20
+  expect answer_to(history, 101) == notes_answer(["rust"]) and took_ms(history, 101) == 20
 }
 
 test "receipts outlive a crash of every replica" {
@@ -180,7 +165,7 @@ test "receipts outlive a crash of every replica" {
   crashes = List.filled_by(size, id => "50 crash r{id}\n").join("")
   history =
     play("0 note amina one\n20 note amina two\n{crashes}90 restart all\n90 read amina notes", size)
-  expect history.answer(3) == notes_answer(["one", "two"])
+  expect answer_to(history, 3) == notes_answer(["one", "two"])
 }
 
 // The replicas keep the rules, so to give the audit something to find, a test has to harm them.
@@ -253,7 +238,7 @@ test "a receipt from a later view is audited at each recovery after it, and at t
 test "a leader that's back before anyone misses it still hands over" {
   history = play("0 note amina rust\n20 crash leader\n21 restart all\n30 read amina notes")
   expect history.calls[2].finish?.outcome.view == 1
-  expect history.answer(2) == notes_answer(["rust"])
+  expect answer_to(history, 2) == notes_answer(["rust"])
 }
 
 // In these two, the last step changes nothing, and just keeps the run going.
@@ -267,28 +252,28 @@ test "a new leader takes hold though packets are slower than the wait for a hear
     148 read amina notes
     20000 heal
     """
-  expect play(script, 3).answer(1) == notes_answer([])
+  expect answer_to(play(script, 3), 1) == notes_answer([])
 }
 
 test "a question is answered through heavy jitter" {
-  expect play("0 jitter 3000\n0 read amina notes\n20000 heal").answer(1) == notes_answer([])
+  expect answer_to(play("0 jitter 3000\n0 read amina notes\n20000 heal"), 1) == notes_answer([])
 }
 
 test "a profile takes as long as a read, however many fields it covers" {
   (size, count): (u8, Int) = (each(1, 2, 5), each(0, 1, 300))
   sets = List.filled_by(count, i => "0 set amina field{i} {i}\n").join("")
   history = play("{sets}20 profile amina\n20 read bao crop", size)
-  expect history.answer(count + 1)
+  expect answer_to(history, count + 1)
     == profile_answer(List.filled_by(count, i => ("field{i}", "{i}")))
-  expect history.route(count + 1) == :slow(:reveals_data)
-  expect history.took_ms(count + 1) == if size == 1 { 10 } else { 20 }
-  expect history.took_ms(count + 1) == history.took_ms(count + 2)
+  expect route_of(history, count + 1) == :slow(:reveals_data)
+  expect took_ms(history, count + 1) == if size == 1 { 10 } else { 20 }
+  expect took_ms(history, count + 1) == took_ms(history, count + 2)
 }
 
 test "a profile is answered though its sender asks again many times before it's confirmed" {
   history = play("0 set amina crop maize\n20 lag r0 1000\n20 profile amina\n20 read bao crop")
-  expect history.answer(2) == profile_answer([("crop", "maize")])
-  expect history.took_ms(2) == 2020 and history.took_ms(3) == 2020
+  expect answer_to(history, 2) == profile_answer([("crop", "maize")])
+  expect took_ms(history, 2) == 2020 and took_ms(history, 3) == 2020
 }
 
 test "a profile that waited out an outage is answered as it was taken" {
@@ -301,40 +286,40 @@ test "a profile that waited out an outage is answered as it was taken" {
     40 change amina crop maize rice
     500 restart all
     """)
-  expect history.answer(2) == profile_answer([("crop", "maize")])
-  expect history.answer(3) == :changed
+  expect answer_to(history, 2) == profile_answer([("crop", "maize")])
+  expect answer_to(history, 3) == :changed
 }
 
 test "an update doesn't wait for excused replicas that are down" {
   history = play("0 crash r3\n0 crash r4\n0 excuse r3 r4\n0 note amina rust\n0 set bao crop rice")
   id = each(1, 2)
-  expect history.route(id) == :slow(:fell_back(:too_few(3)))
-  expect history.took_ms(id) == 30
+  expect route_of(history, id) == :slow(:fell_back(:too_few(3)))
+  expect took_ms(history, id) == 30
 }
 
 test "an update is quick, and stays unordered, if the excused reply along with the others" {
   history = play("0 excuse {each("r3 r4", "r0 r1", "r1 r2 r3 r4", "r4 r4 r3")}\n0 note amina rust")
-  expect history.route(1) == :quick(:same_place(4, 0))
-  expect history.took_ms(1) == 10
+  expect route_of(history, 1) == :quick(:same_place(4, 0))
+  expect took_ms(history, 1) == 10
   expect history.unordered == [1]
 }
 
 test "an update that the leader was asked to order isn't quick, whatever replies come next" {
   history = play("0 excuse r3 r4\n0 lag r3 1\n0 lag r4 1\n0 note amina rust")
-  expect history.route(1) == :slow(:fell_back(:too_few(3)))
-  expect history.took_ms(1) == 30
+  expect route_of(history, 1) == :slow(:fell_back(:too_few(3)))
+  expect took_ms(history, 1) == 30
 }
 
 // The second note goes ahead first, and the leader orders both for it.
 test "crossed updates don't wait for an excused replica either" {
   history = play("0 crash r4\n0 excuse r4\n{crossed_notes}")
-  expect history.route(1) == :slow(:fell_back(:places_differ))
-  expect history.took_ms(1) == 31 and history.took_ms(2) == 30
+  expect route_of(history, 1) == :slow(:fell_back(:places_differ))
+  expect took_ms(history, 1) == 31 and took_ms(history, 2) == 30
 }
 
 test "an update still waits for a replica that's down and isn't excused" {
   history = play("0 crash r3\n0 crash r4\n0 excuse r3 r4\n0 excuse r4 r4\n0 note amina rust")
-  expect history.took_ms(1) == 50
+  expect took_ms(history, 1) == 50
 }
 
 test "an excuse outlasts a crash, a restart and a heal, and covers what was sent under it" {
@@ -348,7 +333,7 @@ test "an excuse outlasts a crash, a restart and a heal, and covers what was sent
     20 note amina rust
     21 excuse none
     """)
-  expect history.took_ms(1) == 30
+  expect took_ms(history, 1) == 30
 }
 
 test "an update doesn't wait for a replica that has just come back" {
@@ -362,33 +347,33 @@ test "an update doesn't wait for a replica that has just come back" {
     (7, "0 crash r5\n0 crash r6\n0 excuse r5 r6\n0 split r0\n200 heal\n201"),
   )
   history = play("{script} note amina rust", size)
-  expect history.took_ms(1) == 30
-  expect history.route(1) is some(:slow(:fell_back(:too_few(_))))
+  expect took_ms(history, 1) == 30
+  expect route_of(history, 1) is some(:slow(:fell_back(:too_few(_))))
 }
 
 test "until a replica has been excused, a sender waits its whole time for one that has come back" {
   comeback = "0 split r0\n200 heal\n210 excuse none\n210 note amina rust"
-  expect play(comeback, 3).took_ms(1) == 50
-  expect play("0 excuse r0\n{comeback}", 3).took_ms(1) == 30
+  expect took_ms(play(comeback, 3), 1) == 50
+  expect took_ms(play("0 excuse r0\n{comeback}", 3), 1) == 30
 }
 
 test "an update still waits for a replica that's only slow and isn't excused" {
   history = play("0 crash r4\n0 excuse r4\n0 lag r3 10\n0 note amina rust")
-  expect history.route(1) == :quick(:same_place(4, 0))
-  expect history.took_ms(1) == 20
+  expect route_of(history, 1) == :quick(:same_place(4, 0))
+  expect took_ms(history, 1) == 20
 }
 
 const all_excused = "0 excuse r0 r1 r2 r3 r4"
 
 test "with every replica excused, an update is still quick if it can be" {
   history = play("{all_excused}\n0 crash r4\n0 note amina rust")
-  expect history.route(1) == :quick(:same_place(4, 0))
-  expect history.took_ms(1) == 10
+  expect route_of(history, 1) == :quick(:same_place(4, 0))
+  expect took_ms(history, 1) == 10
   expect history.unordered == [1]
 }
 
 test "with every replica excused, a sender goes ahead after one round trip, even with no reply" {
-  expect play("{all_excused}\n0 crash r3\n0 crash r4\n0 note amina rust").took_ms(1) == 30
+  expect took_ms(play("{all_excused}\n0 crash r3\n0 crash r4\n0 note amina rust"), 1) == 30
   expect times_asked("{all_excused}\n0 crash r0\n0 crash r1\n{three_down}\n0 note amina rust")
     == [15, 75, 135, 195]
 }

@@ -6,6 +6,7 @@ import ./audit { Orders }
 import ./helpers { notes_answer, profile_answer }
 import ./history { Call, History }
 import ./network { Milliseconds }
+import ./playing { SmallCluster }
 import ./quorum { Cluster, ReplicaId }
 import ./scenario { Action, Step }
 import ./simulator
@@ -377,7 +378,6 @@ test "on fixed slow networks, a profile is answered too" {
   for seed in 0..30 { check_slow_network(size, delay, seed, has_profile: true) }
 }
 
-type SmallCluster = u8 where 1 <= it <= 9
 type Delay = Int where 1 <= it <= 5000
 
 test "on any slow network, everything is answered while a majority is up" (

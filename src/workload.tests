@@ -1,7 +1,6 @@
+import ./playing { SmallCluster }
 import ./scenario
 import ./simulator
-
-type SmallCluster = u8 where 1 <= it <= 9
 
 test "a random mix breaks no rule, and every operation is answered" (
   size: SmallCluster,
