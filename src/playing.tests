@@ -38,3 +38,9 @@ pub fn bytes_to_play(cluster: Cluster, script: Str, with_report: Bool = false) -
     }
   })
 }
+
+// Openings for scenarios. With three of five down, nothing can be ordered.
+pub const three_down = "0 crash r2\n0 crash r3\n0 crash r4"
+
+// Replica 1 gets the second note first.
+pub const crossed_notes = "0 lag r1 4\n0 note amina one\n1 lag r1 0\n1 note amina two"

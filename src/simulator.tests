@@ -1,48 +1,13 @@
 import random
 import ./audit { Violation }
 import ./helpers { note, notes_answer, profile_answer }
-import ./playing { answer_to, play, route_of, took_ms }
+import ./playing { answer_to, crossed_notes, play, route_of, three_down, took_ms }
 import ./scenario
 import ./sender { Outcome }
 import ./workload
 
-test "an update takes one round trip, and a question two" {
-  history = play("0 note amina rust\n20 read amina notes", each(3, 4, 5, 9))
-  expect route_of(history, 1) is some(:quick(_))
-  expect took_ms(history, 1) == 10
-  expect route_of(history, 2) == :slow(:reveals_data)
-  expect took_ms(history, 2) == 20
-  expect answer_to(history, 2) == notes_answer(["rust"])
-}
-
-test "only the updates that a question affects get ordered" {
-  history = play("""
-    0 set amina crop maize
-    20 note amina rust
-    40 set bao crop rice
-    60 set amina town Kisumu
-    80 change amina town Kisumu Eldoret
-    """)
-  expect answer_to(history, 5) == :changed
-  expect history.unordered == [1, 2, 3]
-}
-
-test "the quick path can spare one replica of five, and the slow path two" {
-  history = play("""
-    0 crash r4
-    0 note amina one
-    100 crash r3
-    100 note amina two
-    200 crash r2
-    200 note amina three
-    """)
-  expect route_of(history, 1) == :quick(:same_place(4, 0))
-  expect route_of(history, 2) == :slow(:fell_back(:too_few(3)))
-  expect route_of(history, 3) is none
-}
-
 // When r0 is asked to order something before this time, whether or not it's up to hear it.
-fn times_asked(script: Str, until: Int = 200) -> List<Int> {
+pub fn times_asked(script: Str, until: Int = 200) -> List<Int> {
   cluster = Cluster { size: 5 }
   var simulation = Simulation(cluster, scenario.parse(script, cluster), 1), times = List<Int>()
   while simulation.queue.peek() is some(next) and next.at < until {
@@ -51,121 +16,6 @@ fn times_asked(script: Str, until: Int = 200) -> List<Int> {
   }
 
   times
-}
-
-const three_down = "0 crash r2\n0 crash r3\n0 crash r4"
-
-test "a sender that's waiting for the leader asks again every 60 ms" {
-  expect times_asked("{three_down}\n0 read amina notes") == [5, 65, 125, 185]
-  expect times_asked("{three_down}\n0 note amina rust") == [35, 95, 155]
-  expect times_asked("{three_down}\n0 excuse r2 r3 r4\n0 note amina rust") == [15, 75, 135, 195]
-}
-
-test "a sender asks a replica with a long lag less often, until that's mended" {
-  script = "{three_down}\n0 lag r0 1000\n0 read amina notes\n"
-  expect times_asked(script, 1800) == [1005, 1245, 1485, 1725]
-  expect times_asked("{script}100 lag r0 0", 300) == [125, 185, 245]
-  expect times_asked("{three_down}\n0 lag r4 1000\n0 read amina notes") == [5, 65, 125, 185]
-}
-
-// Replica 1 gets the second note first.
-const crossed_notes = "0 lag r1 4\n0 note amina one\n1 lag r1 0\n1 note amina two"
-
-test "updates that cross on the way are still quick if every replica has them" {
-  history =
-    play("0 lag r2 4\n0 lag r1 4\n0 note amina one\n1 lag r1 0\n1 lag r2 0\n1 note amina two")
-  expect route_of(history, 1) == :quick(:every_replica)
-  expect route_of(history, 2) == :quick(:every_replica)
-  expect history.unordered == [1, 2]
-}
-
-test "with a replica down, crossed updates go to the leader, and the next is quick again" {
-  history = play("0 crash r4\n{crossed_notes}\n100 note amina three")
-  expect route_of(history, 1) == :slow(:fell_back(:places_differ))
-  expect route_of(history, 2) == :slow(:fell_back(:places_differ))
-  expect route_of(history, 3) == :quick(:same_place(4, 2))
-}
-
-test "if every replica replied, but one from an old view, that's the reason for going slow" {
-  history = play("0 split r0\n200 lag r2 4\n200 note amina one\n201 lag r2 0\n201 note amina two")
-  expect route_of(history, 1) == :slow(:fell_back(:views_differ))
-}
-
-// Replica 1 files the note just before it takes over, and the others just after.
-test "a leader that replied before it took over isn't called silent" {
-  history = play("""
-    0 crash r0
-    63 lag r2 19
-    63 lag r3 19
-    63 lag r4 19
-    63 note amina rust
-    63 lag r2 0
-    63 lag r3 0
-    63 lag r4 0
-    """)
-  expect route_of(history, 1) == :slow(:fell_back(:views_differ))
-}
-
-test "the replacement keeps two receipts in order, though it got the updates the other way round" {
-  history = play("""
-    0 lag r1 40
-    0 set amina crop maize
-    20 lag r1 0
-    20 set amina crop beans
-    60 crash leader
-    70 read amina crop
-    """)
-  expect route_of(history, 1) is some(:quick(_)) and route_of(history, 2) is some(:quick(_))
-  expect answer_to(history, 3) == :value("beans")
-}
-
-test "a leader that's cut off doesn't answer from stale data" {
-  history = play("""
-    0 set amina crop maize
-    20 split r0
-    300 set amina crop beans
-    400 read amina crop
-    """)
-  expect answer_to(history, 3) == :value("beans")
-}
-
-// The last read needs r4, so it has to have caught up by then.
-test "a slow follower misses nothing for being sent less" {
-  history = play("""
-    0 note amina rust
-    20 lag r4 30000
-    20 crash r0
-    200 read amina notes
-    300 note amina blight
-    70000 lag r4 0
-    70100 crash r3
-    70100 read amina notes
-    """)
-  expect took_ms(history, 2) == 20 and took_ms(history, 3) == 50 and took_ms(history, 4) == 20
-  expect answer_to(history, 4) == notes_answer(["rust", "blight"])
-}
-
-test "a leader that hears late takes its lag twice, however its senders repeat" {
-  history = play("0 lag r0 3000\n0 note amina rust\n4000 read amina notes\n20000 heal")
-  expect route_of(history, 1) == :slow(:fell_back(:leader_silent))
-  expect took_ms(history, 1) == 6050 and took_ms(history, 2) == 6020
-}
-
-test "a cluster of any size is back at once when a long outage ends" {
-  size: u8 = each(5, 9, 25)
-  notes = List.filled_by(100, i => "0 note farmer{i} rust\n").join("")
-  crashes = List.filled_by(size, id => "100 crash r{id}\n").join("")
-  restarts = "1000 restart r0\n1000 restart r1\n60000 restart all\n"
-  history = play("{notes}{crashes}{restarts}60300 read farmer7 notes", size)
-  expect answer_to(history, 101) == notes_answer(["rust"]) and took_ms(history, 101) == 20
-}
-
-test "receipts outlive a crash of every replica" {
-  size: u8 = each(1, 2, 3, 5)
-  crashes = List.filled_by(size, id => "50 crash r{id}\n").join("")
-  history =
-    play("0 note amina one\n20 note amina two\n{crashes}90 restart all\n90 read amina notes", size)
-  expect answer_to(history, 3) == notes_answer(["one", "two"])
 }
 
 // The replicas keep the rules, so to give the audit something to find, a test has to harm them.
@@ -233,30 +83,6 @@ test "a receipt from a later view is audited at each recovery after it, and at t
   expect found_after("0 crash leader", simulation => simulation.forge_receipt()) == [:lost(1)]
   expect found_after("0 crash leader\n500 crash leader", simulation => simulation.forge_receipt())
     == [:lost(1), :lost(1)]
-}
-
-test "a leader that's back before anyone misses it still hands over" {
-  history = play("0 note amina rust\n20 crash leader\n21 restart all\n30 read amina notes")
-  expect history.calls[2].finish?.outcome.view == 1
-  expect answer_to(history, 2) == notes_answer(["rust"])
-}
-
-// In these two, the last step changes nothing, and just keeps the run going.
-test "a new leader takes hold though packets are slower than the wait for a heartbeat" {
-  script = """
-    0 lag r0 148
-    0 lag r1 148
-    0 lag r2 74
-    0 crash leader
-    148 restart all
-    148 read amina notes
-    20000 heal
-    """
-  expect answer_to(play(script, 3), 1) == notes_answer([])
-}
-
-test "a question is answered through heavy jitter" {
-  expect answer_to(play("0 jitter 3000\n0 read amina notes\n20000 heal"), 1) == notes_answer([])
 }
 
 test "a profile takes as long as a read, however many fields it covers" {
@@ -389,7 +215,7 @@ fn load_of(packet: Packet) -> Int {
 }
 
 // The most copies of operations that are on their way at once, at any tenth of a second.
-fn peak_load(script: Str, size: u8 = 5) -> Int {
+pub fn peak_load(script: Str, size: u8 = 5) -> Int {
   cluster = Cluster { size }
   var simulation = Simulation(cluster, scenario.parse(script, cluster), 1), peak = 0, looked_at = 0
   while simulation.advance() {

@@ -1,0 +1,80 @@
+// Which path an operation takes, why, and how long that takes.
+import ./helpers { notes_answer }
+import ./playing { answer_to, crossed_notes, play, route_of, three_down, took_ms }
+import ./simulator { times_asked }
+
+test "an update takes one round trip, and a question two" {
+  history = play("0 note amina rust\n20 read amina notes", each(3, 4, 5, 9))
+  expect route_of(history, 1) is some(:quick(_))
+  expect took_ms(history, 1) == 10
+  expect route_of(history, 2) == :slow(:reveals_data)
+  expect took_ms(history, 2) == 20
+  expect answer_to(history, 2) == notes_answer(["rust"])
+}
+
+test "only the updates that a question affects get ordered" {
+  history = play("""
+    0 set amina crop maize
+    20 note amina rust
+    40 set bao crop rice
+    60 set amina town Kisumu
+    80 change amina town Kisumu Eldoret
+    """)
+  expect answer_to(history, 5) == :changed
+  expect history.unordered == [1, 2, 3]
+}
+
+test "the quick path can spare one replica of five, and the slow path two" {
+  history = play("""
+    0 crash r4
+    0 note amina one
+    100 crash r3
+    100 note amina two
+    200 crash r2
+    200 note amina three
+    """)
+  expect route_of(history, 1) == :quick(:same_place(4, 0))
+  expect route_of(history, 2) == :slow(:fell_back(:too_few(3)))
+  expect route_of(history, 3) is none
+}
+
+test "a sender that's waiting for the leader asks again every 60 ms" {
+  expect times_asked("{three_down}\n0 read amina notes") == [5, 65, 125, 185]
+  expect times_asked("{three_down}\n0 note amina rust") == [35, 95, 155]
+  expect times_asked("{three_down}\n0 excuse r2 r3 r4\n0 note amina rust") == [15, 75, 135, 195]
+}
+
+test "updates that cross on the way are still quick if every replica has them" {
+  history =
+    play("0 lag r2 4\n0 lag r1 4\n0 note amina one\n1 lag r1 0\n1 lag r2 0\n1 note amina two")
+  expect route_of(history, 1) == :quick(:every_replica)
+  expect route_of(history, 2) == :quick(:every_replica)
+  expect history.unordered == [1, 2]
+}
+
+test "with a replica down, crossed updates go to the leader, and the next is quick again" {
+  history = play("0 crash r4\n{crossed_notes}\n100 note amina three")
+  expect route_of(history, 1) == :slow(:fell_back(:places_differ))
+  expect route_of(history, 2) == :slow(:fell_back(:places_differ))
+  expect route_of(history, 3) == :quick(:same_place(4, 2))
+}
+
+test "if every replica replied, but one from an old view, that's the reason for going slow" {
+  history = play("0 split r0\n200 lag r2 4\n200 note amina one\n201 lag r2 0\n201 note amina two")
+  expect route_of(history, 1) == :slow(:fell_back(:views_differ))
+}
+
+// Replica 1 files the note just before it takes over, and the others just after.
+test "a leader that replied before it took over isn't called silent" {
+  history = play("""
+    0 crash r0
+    63 lag r2 19
+    63 lag r3 19
+    63 lag r4 19
+    63 note amina rust
+    63 lag r2 0
+    63 lag r3 0
+    63 lag r4 0
+    """)
+  expect route_of(history, 1) == :slow(:fell_back(:views_differ))
+}
