@@ -1,7 +1,8 @@
 // When a sender goes ahead without excused replicas, judged from the scenario and the timeline.
 import random
 import ./history { History }
-import ./playing { play, route_of, took_ms }
+import ./playing { crossed_notes, play, route_of, three_down, took_ms }
+import ./simulator { times_asked }
 
 test "`excuse none` only ends the wait for the whole time once a replica has been excused" {
   var patience = Patience.whole_time
@@ -15,6 +16,94 @@ test "`excuse none` only ends the wait for the whole time once a replica has bee
   patience.excuse([])
   expect patience.has_run_out(3, _ => true) and not patience.has_run_out(3, id => id != 2)
   expect patience.has_use_for(:to_sender(1, :declined(2)))
+}
+
+test "an update doesn't wait for excused replicas that are down" {
+  history = play("0 crash r3\n0 crash r4\n0 excuse r3 r4\n0 note amina rust\n0 set bao crop rice")
+  id = each(1, 2)
+  expect route_of(history, id) == :slow(:fell_back(:too_few(3)))
+  expect took_ms(history, id) == 30
+}
+
+test "an update is quick, and stays unordered, if the excused reply along with the others" {
+  history = play("0 excuse {each("r3 r4", "r0 r1", "r1 r2 r3 r4", "r4 r4 r3")}\n0 note amina rust")
+  expect route_of(history, 1) == :quick(:same_place(4, 0))
+  expect took_ms(history, 1) == 10
+  expect history.unordered == [1]
+}
+
+test "an update that the leader was asked to order isn't quick, whatever replies come next" {
+  history = play("0 excuse r3 r4\n0 lag r3 1\n0 lag r4 1\n0 note amina rust")
+  expect route_of(history, 1) == :slow(:fell_back(:too_few(3)))
+  expect took_ms(history, 1) == 30
+}
+
+// The second note goes ahead first, and the leader orders both for it.
+test "crossed updates don't wait for an excused replica either" {
+  history = play("0 crash r4\n0 excuse r4\n{crossed_notes}")
+  expect route_of(history, 1) == :slow(:fell_back(:places_differ))
+  expect took_ms(history, 1) == 31 and took_ms(history, 2) == 30
+}
+
+test "an update still waits for a replica that's down and isn't excused" {
+  history = play("0 crash r3\n0 crash r4\n0 excuse r3 r4\n0 excuse r4 r4\n0 note amina rust")
+  expect took_ms(history, 1) == 50
+}
+
+test "an excuse outlasts a crash, a restart and a heal, and covers what was sent under it" {
+  history = play("""
+    0 excuse r3 r4
+    0 crash r3
+    10 restart all
+    10 heal
+    20 crash r3
+    20 crash r4
+    20 note amina rust
+    21 excuse none
+    """)
+  expect took_ms(history, 1) == 30
+}
+
+test "an update doesn't wait for a replica that has just come back" {
+  (size, script): (u8, Str) = each(
+    (5, "0 crash r0\n0 crash r4\n0 excuse r0 r4\n500 restart r4\n500 excuse r0\n510"),
+    (5, "0 crash r4\n0 excuse r4\n0 split r0\n200 heal\n210"),
+    (
+      7,
+      "0 crash r0\n0 crash r5\n0 crash r6\n0 excuse r0 r5 r6\n500 restart r5\n500 excuse r0 r6\n501",
+    ),
+    (7, "0 crash r5\n0 crash r6\n0 excuse r5 r6\n0 split r0\n200 heal\n201"),
+  )
+  history = play("{script} note amina rust", size)
+  expect took_ms(history, 1) == 30
+  expect route_of(history, 1) is some(:slow(:fell_back(:too_few(_))))
+}
+
+test "until a replica has been excused, a sender waits its whole time for one that has come back" {
+  comeback = "0 split r0\n200 heal\n210 excuse none\n210 note amina rust"
+  expect took_ms(play(comeback, 3), 1) == 50
+  expect took_ms(play("0 excuse r0\n{comeback}", 3), 1) == 30
+}
+
+test "an update still waits for a replica that's only slow and isn't excused" {
+  history = play("0 crash r4\n0 excuse r4\n0 lag r3 10\n0 note amina rust")
+  expect route_of(history, 1) == :quick(:same_place(4, 0))
+  expect took_ms(history, 1) == 20
+}
+
+const all_excused = "0 excuse r0 r1 r2 r3 r4"
+
+test "with every replica excused, an update is still quick if it can be" {
+  history = play("{all_excused}\n0 crash r4\n0 note amina rust")
+  expect route_of(history, 1) == :quick(:same_place(4, 0))
+  expect took_ms(history, 1) == 10
+  expect history.unordered == [1]
+}
+
+test "with every replica excused, a sender goes ahead after one round trip, even with no reply" {
+  expect took_ms(play("{all_excused}\n0 crash r3\n0 crash r4\n0 note amina rust"), 1) == 30
+  expect times_asked("{all_excused}\n0 crash r0\n0 crash r1\n{three_down}\n0 note amina rust")
+    == [15, 75, 135, 195]
 }
 
 // How one replica stands for a whole run.
