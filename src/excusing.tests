@@ -1,6 +1,8 @@
 // When a sender goes ahead without excused replicas, judged from the scenario and the timeline.
 import random
+import server/scenarios
 import ./history { History }
+import ./main { expect_output, expect_refusal }
 import ./playing { crossed_notes, play, route_of, three_down, took_ms }
 import ./simulator { times_asked }
 
@@ -104,6 +106,160 @@ test "with every replica excused, a sender goes ahead after one round trip, even
   expect took_ms(play("{all_excused}\n0 crash r3\n0 crash r4\n0 note amina rust"), 1) == 30
   expect times_asked("{all_excused}\n0 crash r0\n0 crash r1\n{three_down}\n0 note amina rust")
     == [15, 75, 135, 195]
+}
+
+test "an update is still quick without one excused replica" with scenarios {
+  script = """
+    0 crash r4
+    0 excuse r4
+    0 set amina crop maize
+    20 note amina armyworm on the east plot
+    40 read amina crop
+    """
+  expect_output(script, """
+    5 replicas, led by r0. A quick receipt takes 4, and an ordering takes 3.
+
+         0 ms  ! crash r4
+         0 ms  ! excuse r4
+         0 ms  #1 set amina crop maize
+        10 ms    #1 QUICK in 10 ms -> receipt (reveals nothing, and 4 of 5 replicas filed it at place 0)
+        20 ms  #2 note amina armyworm on the east plot
+        30 ms    #2 QUICK in 10 ms -> receipt (reveals nothing, and 4 of 5 replicas filed it at place 0)
+        40 ms  #3 read amina crop
+        45 ms    r0 orders amina's crop for #3 -> [#1 #3]
+        60 ms    #3 SLOW in 20 ms -> "maize" (its answer reveals stored data)
+
+         2 QUICK  a large quorum agreed on its place  median 10 ms
+         1 SLOW   its answer reveals stored data      median 20 ms
+    Still unordered: #2
+    Checked every answer and 0 recoveries: no rule was broken.
+    """)
+}
+
+test "an excused replica's reply counts" with scenarios {
+  script = """
+    0 excuse r1
+    0 lag r4 40
+    0 note amina rain came late
+    """
+  expect_output(script, """
+    5 replicas, led by r0. A quick receipt takes 4, and an ordering takes 3.
+
+         0 ms  ! excuse r1
+         0 ms  ! lag r4 40
+         0 ms  #1 note amina rain came late
+        10 ms    #1 QUICK in 10 ms -> receipt (reveals nothing, and 4 of 5 replicas filed it at place 0)
+
+         1 QUICK  a large quorum agreed on its place  median 10 ms
+    Still unordered: #1
+    Checked every answer and 0 recoveries: no rule was broken.
+    """)
+}
+
+test "changes and profiles take no notice of an excuse" with scenarios {
+  script = """
+    0 set amina crop maize
+    20 crash r3
+    20 crash r4
+    20 excuse r3 r4
+    30 change amina crop maize beans
+    60 profile amina
+    """
+  expect_output(script, """
+    5 replicas, led by r0. A quick receipt takes 4, and an ordering takes 3.
+
+         0 ms  #1 set amina crop maize
+        10 ms    #1 QUICK in 10 ms -> receipt (reveals nothing, and 4 of 5 replicas filed it at place 0)
+        20 ms  ! crash r3
+        20 ms  ! crash r4
+        20 ms  ! excuse r3 r4
+        30 ms  #2 change amina crop maize beans
+        35 ms    r0 orders amina's crop for #2 -> [#1 #2]
+        50 ms    #2 SLOW in 20 ms -> changed (its answer reveals stored data)
+        60 ms  #3 profile amina
+        80 ms    #3 SLOW in 20 ms -> crop "beans" (its answer reveals stored data)
+
+         1 QUICK  a large quorum agreed on its place  median 10 ms
+         2 SLOW   its answer reveals stored data      median 20 ms
+    Checked every answer and 0 recoveries: no rule was broken.
+    """)
+}
+
+test "after `excuse none`, an update waits for every replica again" with scenarios {
+  script = """
+    0 crash r3
+    0 crash r4
+    0 excuse r3 r4
+    10 excuse none
+    20 note bao seed arrived
+    """
+  expect_output(script, """
+    5 replicas, led by r0. A quick receipt takes 4, and an ordering takes 3.
+
+         0 ms  ! crash r3
+         0 ms  ! crash r4
+         0 ms  ! excuse r3 r4
+        10 ms  ! excuse none
+        20 ms  #1 note bao seed arrived
+        55 ms    r0 orders bao's notes for #1 -> [#1]
+        70 ms    #1 SLOW in 50 ms -> receipt (3 of 5 replicas replied in time, and it needed 4)
+
+         1 SLOW   too few replicas replied in time    median 50 ms
+    Checked every answer and 0 recoveries: no rule was broken.
+    """)
+}
+
+test "an excuse doesn't cover an update that was already sent" with scenarios {
+  script = """
+    0 crash r3
+    0 crash r4
+    0 note bao seed arrived
+    2 excuse r3 r4
+    """
+  expect_output(script, """
+    5 replicas, led by r0. A quick receipt takes 4, and an ordering takes 3.
+
+         0 ms  ! crash r3
+         0 ms  ! crash r4
+         0 ms  #1 note bao seed arrived
+         2 ms  ! excuse r3 r4
+        35 ms    r0 orders bao's notes for #1 -> [#1]
+        50 ms    #1 SLOW in 50 ms -> receipt (3 of 5 replicas replied in time, and it needed 4)
+
+         1 SLOW   too few replicas replied in time    median 50 ms
+    Checked every answer and 0 recoveries: no rule was broken.
+    """)
+}
+
+test "an excused replica may take over" with scenarios {
+  script = """
+    0 excuse r1
+    0 set amina crop maize
+    60 crash r0
+    200 read amina crop
+    """
+  expect_output(script, """
+    5 replicas, led by r0. A quick receipt takes 4, and an ordering takes 3.
+
+         0 ms  ! excuse r1
+         0 ms  #1 set amina crop maize
+        10 ms    #1 QUICK in 10 ms -> receipt (reveals nothing, and 4 of 5 replicas filed it at place 0)
+        60 ms  ! crash r0
+       140 ms  r1 takes over for view 1, with reports from r1 r2 r3
+       140 ms    r1 rebuilds amina's crop from r1 [#1], r2 [#1], r3 [#1] -> [#1]
+       200 ms  #2 read amina crop
+       205 ms    r1 orders amina's crop for #2 -> [#2]
+       220 ms    #2 SLOW in 20 ms -> "maize" (its answer reveals stored data)
+
+         1 QUICK  a large quorum agreed on its place  median 10 ms
+         1 SLOW   its answer reveals stored data      median 20 ms
+    Checked every answer and 1 recovery: no rule was broken.
+    """)
+}
+
+test "an excuse that names an unknown replica, or nothing, is refused" with scenarios {
+  expect_refusal("0 note amina hello\n5 excuse r4 r5\n", "line 2: no such replica")
+  expect_refusal("0 excuse\n", "line 1: unknown action, or the wrong number of words after it")
 }
 
 // How one replica stands for a whole run.
