@@ -1,5 +1,7 @@
 // What becomes of updates and questions when a leader is replaced.
+import server/scenarios
 import ./helpers { notes_answer }
+import ./main { expect_output }
 import ./playing { answer_to, play, route_of, took_ms }
 
 test "the replacement keeps two receipts in order, though it got the updates the other way round" {
@@ -46,4 +48,11 @@ test "a cluster of any size is back at once when a long outage ends" {
   restarts = "1000 restart r0\n1000 restart r1\n60000 restart all\n"
   history = play("{notes}{crashes}{restarts}60300 read farmer7 notes", size)
   expect answer_to(history, 101) == notes_answer(["rust"]) and took_ms(history, 101) == 20
+}
+
+const recovery: Str = embed "../scenarios/recovery.txt"
+const recovery_output: Str = embed "../test/golden/recovery.out"
+
+test "the timeline shows how a new leader rebuilt the order" with scenarios {
+  expect_output(recovery, recovery_output)
 }

@@ -1,5 +1,7 @@
 // Which path an operation takes, why, and how long that takes.
+import server/scenarios
 import ./helpers { notes_answer }
+import ./main { expect_output }
 import ./playing { answer_to, crossed_notes, play, route_of, three_down, took_ms }
 import ./simulator { times_asked }
 
@@ -77,4 +79,18 @@ test "a leader that replied before it took over isn't called silent" {
     63 lag r4 0
     """)
   expect route_of(history, 1) == :slow(:fell_back(:views_differ))
+}
+
+const morning: Str = embed "../scenarios/morning.txt"
+const morning_output: Str = embed "../test/golden/morning.out"
+
+test "the timeline says which path each operation took, and why" with scenarios {
+  expect_output(morning, morning_output)
+}
+
+const crossed: Str = embed "../scenarios/crossed.txt"
+const crossed_output: Str = embed "../test/golden/crossed.out"
+
+test "the timeline shows what happens to updates that cross on the way" with scenarios {
+  expect_output(crossed, crossed_output)
 }
