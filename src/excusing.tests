@@ -262,6 +262,71 @@ test "an excuse that names an unknown replica, or nothing, is refused" with scen
   expect_refusal("0 excuse\n", "line 1: unknown action, or the wrong number of words after it")
 }
 
+test "an `excuse none` with no excuse before it leaves a sender waiting" with scenarios {
+  script = """
+    0 split r0
+    200 heal
+    210 excuse none
+    210 note amina rust
+    """
+  expect_output(
+    script,
+    """
+      3 replicas, led by r0. A quick receipt takes 3, and an ordering takes 2.
+
+           1 SLOW   too few replicas replied in time    median 50 ms
+      Checked every answer and 1 recovery: no rule was broken.
+      """,
+    "--replicas 3 --summary",
+  )
+}
+
+test "after an earlier excuse, an `excuse none` lets a sender go ahead" with scenarios {
+  script = """
+    0 excuse r0
+    0 split r0
+    200 heal
+    210 excuse none
+    210 note amina rust
+    """
+  expect_output(
+    script,
+    """
+      3 replicas, led by r0. A quick receipt takes 3, and an ordering takes 2.
+
+           1 SLOW   too few replicas replied in time    median 30 ms
+      Checked every answer and 1 recovery: no rule was broken.
+      """,
+    "--replicas 3 --summary",
+  )
+}
+
+test "with every replica excused, an update takes 10 ms or 30" with scenarios {
+  script = """
+    0 excuse r0 r1 r2 r3 r4
+    0 note amina rust
+    20 crash r3
+    20 crash r4
+    20 note amina frost
+    """
+  expect_output(script, """
+    5 replicas, led by r0. A quick receipt takes 4, and an ordering takes 3.
+
+         0 ms  ! excuse r0 r1 r2 r3 r4
+         0 ms  #1 note amina rust
+        10 ms    #1 QUICK in 10 ms -> receipt (reveals nothing, and 4 of 5 replicas filed it at place 0)
+        20 ms  ! crash r3
+        20 ms  ! crash r4
+        20 ms  #2 note amina frost
+        35 ms    r0 orders amina's notes for #2 -> [#1 #2]
+        50 ms    #2 SLOW in 30 ms -> receipt (3 of 5 replicas replied in time, and it needed 4)
+
+         1 QUICK  a large quorum agreed on its place  median 10 ms
+         1 SLOW   too few replicas replied in time    median 30 ms
+    Checked every answer and 0 recoveries: no rule was broken.
+    """)
+}
+
 // How one replica stands for a whole run.
 data Standing { is_up: Bool, is_excused: Bool, lag: Int = 0 }
 

@@ -56,3 +56,33 @@ const recovery_output: Str = embed "../test/golden/recovery.out"
 test "the timeline shows how a new leader rebuilt the order" with scenarios {
   expect_output(recovery, recovery_output)
 }
+
+test "a lone replica takes over from itself" with scenarios {
+  script = """
+    0 set amina crop maize
+    20 crash r0
+    30 restart r0
+    40 read amina crop
+    """
+  expect_output(
+    script,
+    """
+      1 replica, led by r0. A quick receipt takes 1, and an ordering takes 1.
+
+           0 ms  #1 set amina crop maize
+          10 ms    #1 QUICK in 10 ms -> receipt (reveals nothing, and 1 of 1 replicas filed it at place 0)
+          20 ms  ! crash r0
+          30 ms  ! restart r0
+          30 ms  r0 takes over for view 1, with reports from r0
+          30 ms    r0 rebuilds amina's crop from r0 [#1] -> [#1]
+          40 ms  #2 read amina crop
+          45 ms    r0 orders amina's crop for #2 -> [#2]
+          50 ms    #2 SLOW in 10 ms -> "maize" (its answer reveals stored data)
+
+           1 QUICK  a large quorum agreed on its place  median 10 ms
+           1 SLOW   its answer reveals stored data      median 10 ms
+      Checked every answer and 1 recovery: no rule was broken.
+      """,
+    "--replicas 1",
+  )
+}

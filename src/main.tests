@@ -58,6 +58,23 @@ test "control characters in a scenario don't reach the terminal" with scenarios 
   })
 }
 
+test "a note has single spaces, keeps its #, and loses its direction marks" with scenarios {
+  script = "0 note amina  bed\t# 2 \u{200f}wet\n20 read amina notes\n"
+  expect_output(script, """
+    5 replicas, led by r0. A quick receipt takes 4, and an ordering takes 3.
+
+         0 ms  #1 note amina bed # 2 \u{fffd}wet
+        10 ms    #1 QUICK in 10 ms -> receipt (reveals nothing, and 4 of 5 replicas filed it at place 0)
+        20 ms  #2 read amina notes
+        25 ms    r0 orders amina's notes for #2 -> [#1 #2]
+        40 ms    #2 SLOW in 20 ms -> "bed # 2 \u{fffd}wet" (its answer reveals stored data)
+
+         1 QUICK  a large quorum agreed on its place  median 10 ms
+         1 SLOW   its answer reveals stored data      median 20 ms
+    Checked every answer and 0 recoveries: no rule was broken.
+    """)
+}
+
 test "one note with quotes in it isn't shown as two" with scenarios {
   with_tool(() => {
     output = run_command("run -", input: "0 note amina a\", \"b\n20 read amina notes").stdout
@@ -72,6 +89,11 @@ test "bad input is refused before anything runs" with scenarios {
     expect run_command("run -", input: [u8(255)]) == refusal("the scenario isn't UTF-8")
     expect run_command("run in --replicas 0").exit_code == 2
   })
+}
+
+test "a step that's out of order is refused, and comments count as lines" with scenarios {
+  script = "20 note amina rust\n# earlier\n10 read amina notes\n"
+  expect_refusal(script, "line 3: this step is earlier than the one before it")
 }
 
 test "a bare CR ends a line, and counts once in an error's line number" with scenarios {

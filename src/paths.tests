@@ -94,3 +94,62 @@ const crossed_output: Str = embed "../test/golden/crossed.out"
 test "the timeline shows what happens to updates that cross on the way" with scenarios {
   expect_output(crossed, crossed_output)
 }
+
+test "a change says whether it was made, and what it found if it wasn't" with scenarios {
+  script = """
+    0 change amina crop - maize
+    30 change amina crop - beans
+    60 change amina crop maize beans
+    90 change amina town Meru Kisumu
+    120 read amina crop
+    """
+  expect_output(script, """
+    5 replicas, led by r0. A quick receipt takes 4, and an ordering takes 3.
+
+         0 ms  #1 change amina crop - maize
+         5 ms    r0 orders amina's crop for #1 -> [#1]
+        20 ms    #1 SLOW in 20 ms -> changed (its answer reveals stored data)
+        30 ms  #2 change amina crop - beans
+        35 ms    r0 orders amina's crop for #2 -> [#2]
+        50 ms    #2 SLOW in 20 ms -> not changed, found "maize" (its answer reveals stored data)
+        60 ms  #3 change amina crop maize beans
+        65 ms    r0 orders amina's crop for #3 -> [#3]
+        80 ms    #3 SLOW in 20 ms -> changed (its answer reveals stored data)
+        90 ms  #4 change amina town Meru Kisumu
+        95 ms    r0 orders amina's town for #4 -> [#4]
+       110 ms    #4 SLOW in 20 ms -> not changed, found nothing (its answer reveals stored data)
+       120 ms  #5 read amina crop
+       125 ms    r0 orders amina's crop for #5 -> [#5]
+       140 ms    #5 SLOW in 20 ms -> "beans" (its answer reveals stored data)
+
+         5 SLOW   its answer reveals stored data      median 20 ms
+    Checked every answer and 0 recoveries: no rule was broken.
+    """)
+}
+
+test "the timeline says when every replica filed an update, at different places" with scenarios {
+  script = """
+    0 lag r1 4
+    0 lag r2 4
+    0 note amina one
+    1 lag r1 0
+    1 lag r2 0
+    1 note amina two
+    """
+  expect_output(script, """
+    5 replicas, led by r0. A quick receipt takes 4, and an ordering takes 3.
+
+         0 ms  ! lag r1 4
+         0 ms  ! lag r2 4
+         0 ms  #1 note amina one
+         1 ms  ! lag r1 0
+         1 ms  ! lag r2 0
+         1 ms  #2 note amina two
+        11 ms    #2 QUICK in 10 ms -> receipt (reveals nothing, and every replica filed it, at different places)
+        14 ms    #1 QUICK in 14 ms -> receipt (reveals nothing, and every replica filed it, at different places)
+
+         2 QUICK  every replica filed it              median 14 ms
+    Still unordered: #1 #2
+    Checked every answer and 0 recoveries: no rule was broken.
+    """)
+}
