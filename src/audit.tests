@@ -165,6 +165,14 @@ test "two profiles that disagree on which update came first are found" {
   expect found_among(unacknowledged() + both) == [:wrong_profile(4)]
 }
 
+// Rice was sent at 40, and Kisumu had been replaced by 30.
+test "a profile from an earlier moment than the last is found, though they share no field" {
+  rice = shown(profile(6, ["crop"]), 10, 60, "crop=rice")
+  kisumu = shown(profile(7, ["town"]), 11, 61, "town=Kisumu")
+  expect found_among(move() + [rice]) == [] and found_among(move() + [kisumu]) == []
+  expect found_among(move() + [rice, kisumu]) == [:wrong_profile(7)]
+}
+
 test "a profile that a later view answered may show more than one that's behind it in the order" {
   var retaken = shown(profile(3), 2, 5, "crop=rice")
   if edit retaken.finish is some(finish) { finish.outcome.view = 2 }

@@ -176,6 +176,10 @@ fn fits_from(edit latest: Point, past: Past, call: Call) -> Bool {
   if not point.seek(past, fields) or point.moment >= finish.at { return false }
 
   prove fits_at(past, named, fields, point.moment)
+
+  // The stages only bind a later profile that covers the same fields. The moment binds the others
+  // too: once one has shown an update, the next can't miss any that was answered before that was
+  // sent.
   latest.moment = point.moment
   for name, stage in point.reached { latest.reached[name] = stage }
   true
