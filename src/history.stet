@@ -6,7 +6,11 @@ import ./quorum { ReplicaId }
 import ./scenario { Action }
 import ./sender { Outcome }
 
-pub type Event = sent(Id) | finished(Id) | fault(Action) | decided(ReplicaId, Decision)
+pub type Event =
+  | sent(Id)
+  | finished(Id)
+  | performed(Action)  // a step that isn't an operation: a fault, a repair or an excuse
+  | decided(ReplicaId, Decision)
 
 pub data Entry { at: Int, event: Event }
 

@@ -83,8 +83,11 @@ spec fn have_two(filings: [Filing?], respect: fn(Filing) -> Int) -> Bool {
 
 // `filings` has an entry for each replica, which is none until it has replied.
 //
-// The leader has to be among them, since it answers questions from its own list. Open question 2 in
-// NOTES.md says why a large quorum that disagrees on the place isn't enough.
+// The leader has to be among them, since it answers questions from its own list.
+//
+// A large quorum that disagrees on the place isn't enough. Of five replicas, the three that survive
+// can hold `a b c`, `b c a` and `c a b`. If any four would do, a's receipt might have come before b
+// was sent, or b's before c, or c's before a, and no recovered order is safe for all three.
 pub fn Cluster.judge(self, filings: [Filing?]) -> Verdict {
   require filings.size == @size
   claim if result is :quick(view, grounds) { is_backed(self, filings, view, grounds) }

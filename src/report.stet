@@ -26,7 +26,7 @@ fn event_text(cluster: Cluster, history: History, event: Event) -> Text {
   match event {
     :sent(id) => "#{id} {request_text(history.calls[id].operation.request)}"
     :finished(id) => finish_text(cluster, history, history.calls[id])
-    :fault(action) => "! {action_text(action)}"
+    :performed(action) => "! {action_text(action)}"
     :decided(replica, decision) => decision_text(replica, decision)
   }
 }

@@ -113,21 +113,21 @@ fn Simulation.perform(edit self, action: Action) {
   match action {
     :ask(request) => @start_call(request)
     :crash(id) => {
-      @log(:fault(action))
+      @log(:performed(action))
       @crashed.add(id)
     }
     :crash_leader => @perform(:crash(@latest_leader()))
     :restart(id) => if @crashed.swap_remove(id) {
-      @log(:fault(action))
+      @log(:performed(action))
       @step_replica(id, (replica, out) => replica.restart(edit out))
     }
     :restart_all => for id in 0..@replicas.size { @perform(:restart(id)) }
     :network(condition) => {
-      @log(:fault(action))
+      @log(:performed(action))
       @network.set(condition)
     }
     :excuse(replicas) => {
-      @log(:fault(action))
+      @log(:performed(action))
       @patience.excuse(replicas)
     }
   }
