@@ -1,65 +1,99 @@
 # Order It When Someone Asks
 
-A replicated store for a farmers' advice line, and a simulator that shows it at work.
-
-- **Quick path.** A note or a `set` only needs a receipt. It goes straight to the replicas,
-  and each files it in its own arrival list. The sender has its receipt after one round trip, once a
-  large quorum (4 of 5, with the leader) has filed it at the same place, or every replica has filed
-  it anywhere. Nothing is ordered.
-- **Slow path.** A read or a conditional change goes to the leader, which orders that record's
-  arrivals, puts the question behind them, and answers when a majority has stored it all. An update
-  that has no quick receipt after 30 ms goes this way too.
-- **Excused replicas.** A sender doesn't wait for replicas that are known to be away. Once all the
-  others have replied, it has a quick receipt or goes to the leader. With two of five down and
-  excused, an update takes 30 ms in place of 50. The quorums are the same. A replica that's just
-  back, by a restart or a `heal`, holds an update up only if the majority needs it, and then the
-  update waits for it to catch up. Until a scenario first excuses a replica, a sender waits its
-  whole 30 ms for a quick receipt, even once every replica has replied. After a later `excuse none`,
-  it waits for every replica's reply, and no longer.
-- **Profiles.** A profile is slow too. In one step, the leader orders the covered fields'
-  arrivals, notes where their logs end, and logs it among that farmer's profiles. It answers with
-  the fields as they then stood, when a majority has stored each of them and that entry.
-- **Recovery.** A new leader collects a majority's logs and lists. It keeps the longest log of the
-  latest view, and sorts the unordered updates by a middle one of their places in the lists.
-
-A *record* is one farmer's notes, or one field of a profile, and each has its own order. An update's
-*place* is how many operations on its record, questions included, a replica knew of when it arrived.
-NOTES.md says why the design needs both. A farmer's profiles are a record of their own, so they
-take no place in a field.
+This program simulates the store behind a farmers' advice line, which keeps their notes and profiles
+on several servers so that they outlive a crash. Most senders only need a receipt, so the servers
+acknowledge an update at once, and put off agreeing on its order until someone asks a question that
+it affects. You give the program a scenario of updates, questions and failures. It shows which
+operations were quick and why, and checks that no answer was wrong.
 
 ## Running it
 
+Build the program, and then play a scenario with two updates and a question. Each line begins with
+its time in milliseconds.
+
     stet build
+    tmp/main run - << END
+    0 note amina aphids on the beans
+    20 set amina crop maize
+    40 read amina notes
+    END
+
+It prints this timeline:
+
+    5 replicas, led by r0. A quick receipt takes 4, and an ordering takes 3.
+
+         0 ms  #1 note amina aphids on the beans
+        10 ms    #1 QUICK in 10 ms -> receipt (reveals nothing, and 4 of 5 replicas filed it at place 0)
+        20 ms  #2 set amina crop maize
+        30 ms    #2 QUICK in 10 ms -> receipt (reveals nothing, and 4 of 5 replicas filed it at place 0)
+        40 ms  #3 read amina notes
+        45 ms    r0 orders amina's notes for #3 -> [#1 #3]
+        60 ms    #3 SLOW in 20 ms -> "aphids on the beans" (its answer reveals stored data)
+
+         2 QUICK  a large quorum agreed on its place  median 10 ms
+         1 SLOW   its answer reveals stored data      median 20 ms
+    Still unordered: #2
+    Checked every answer and 0 recoveries: no rule was broken.
+
+The servers are called *replicas*, and r0 is their *leader*. Both updates had their receipts in 10
+ms. The read took 20, because the leader first had to order amina's notes. Nobody asked about her
+crop, so #2 was never ordered.
+
+You can also play a file, or have the program make up a scenario from a seed. `--summary` leaves out
+the timeline, and `--help` and `random --help` list the other options.
+
     tmp/main run scenarios/recovery.txt
     tmp/main random --seed 7
     tmp/main random --replicas 7 --operations 5000 --failures 30 --summary
     tmp/main random --seed 7 --profiles 10
     tmp/main random --seed 7 --print-scenario | tmp/main run - --seed 7
 
-The first run prints this. scenarios/ has three more. In moved.txt, two reads give a pair of values
-that was never true, and the profiles beside them don't.
-
-    5 replicas, led by r0. A quick receipt takes 4, and an ordering takes 3.
-
-         0 ms  ! lag r1 40
-         0 ms  #1 set amina crop maize
-        10 ms    #1 QUICK in 10 ms -> receipt (reveals nothing, and 4 of 5 replicas filed it at place 0)
-        20 ms  ! lag r1 0
-        20 ms  #2 set amina crop beans
-        30 ms    #2 QUICK in 10 ms -> receipt (reveals nothing, and 4 of 5 replicas filed it at place 1)
-        60 ms  ! crash r0
-       140 ms  r1 takes over for view 1, with reports from r1 r2 r3
-       140 ms    r1 rebuilds amina's crop from r1 [#2 #1], r2 [#1 #2], r3 [#1 #2] -> [#1 #2]
-       200 ms  #3 read amina crop
-       205 ms    r1 orders amina's crop for #3 -> [#3]
-       220 ms    #3 SLOW in 20 ms -> "beans" (its answer reveals stored data)
-
-         2 QUICK  a large quorum agreed on its place  median 10 ms
-         1 SLOW   its answer reveals stored data      median 20 ms
-    Checked every answer and 1 recovery: no rule was broken.
+There are four samples in scenarios/. In recovery.txt the leader crashes, and its replacement works
+out the order of two updates that reached it the wrong way round. In moved.txt, two reads give a
+pair of values that was never true, and the profiles beside them don't.
 
 The exit code is 0, or 1 if the run's audit found a broken rule, or 2 for bad input. It's 101
 if the output couldn't be written, and 141 if a pipe was closed.
+
+## How it works
+
+An operation is an *update*, which adds a note or sets a field, or a *question*, whose answer
+reveals stored data. Reads, conditional changes and profiles are questions.
+
+A *record* is one farmer's notes, or one field of a profile, and each record has its own order. For
+each record, a replica keeps a *log* of the operations that have been ordered, and an *arrival list*
+of the updates that haven't. An update's *place* is how many operations on its record, questions
+included, a replica knew of when it arrived. The replicas take turns to lead, and one leader's turn
+is a *view*.
+
+**An update takes the quick path if it can.** Its sender sends it straight to the replicas, and each
+files it in its own arrival list. The sender has its receipt after one round trip, once a *large
+quorum* (4 of 5, with the leader) has filed it at the same place, or every replica has filed it
+anywhere. Nothing is ordered.
+
+**A question takes the slow path.** The leader orders that record's arrivals, puts the question
+behind them, and answers when a majority has stored it all. An update that has no quick receipt
+after 30 ms goes this way too, so the line stays open while a majority is up.
+
+**A profile shows several fields at one moment.** In one step, the leader orders the arrivals of the
+fields that it covers, and notes where their logs end. It logs the profile among that farmer's
+profiles, which are a record of their own, so it takes no place in a field. It answers with the
+fields as they then stood, when a majority has stored each of them and that entry.
+
+**A new leader recovers the order.** It collects a majority's logs and arrival lists. It keeps the
+longest log of the latest view, and sorts the unordered updates by a middle one of their places in
+the lists.
+
+**A scenario can excuse replicas that are known to be away.** A sender doesn't wait for those that
+were excused when its update was sent. Once all the others have replied, it has a quick receipt or
+goes to the leader. The quorums are the same. So on a sound network, with the leader and a majority
+up and the rest excused, an update takes 10 ms if it can be quick, and otherwise 30 in place of 50.
+A replica that's just back, by a restart or a `heal`, holds an update up only if the majority needs
+it, and then the update waits for it to catch up.
+
+Until a scenario first excuses a replica, a sender waits its whole 30 ms for a quick receipt, even
+once every replica has replied. After a later `excuse none`, it waits for every replica's reply, and
+no longer. `random` never excuses a replica.
 
 ## Writing a scenario
 
@@ -107,6 +141,9 @@ Answers share their notes, so a busy record's memory only doubles at twice the s
 for one farmer, with a read after each, take 70 MB and 2 seconds. The time still goes up fourfold,
 since each answer is worked out and audited in full.
 
+A field's value isn't shared in that way. Every read of a field keeps copies of its value, so a
+100 KB value that's read 5,000 times takes 974 MB with `--summary`, and more with the timeline.
+
 Adding `--profiles 10000` to that random run adds about 20% to its time and 15% to its memory. A
 profile replays each covered field's log as a read does, and its answer holds a copy of each value.
 One of 50,000 fields takes about a second.
@@ -122,11 +159,12 @@ outage in which nothing is waiting costs about the same.
 
 ## What's proved, checked and tested
 
-A *view* is one leader's turn, and a record's *log* is the operations on it that have been ordered.
+The compiler proves that no answer is wrong and that no acknowledged update is lost, within the
+limits below. That every operation gets an answer, and how soon, is only tested.
 
-**Proved of a whole cluster,** in src/safety.stet. This is for every cluster size and every run of
-the replicas' real rules, whichever replicas crash and restart, and whichever packets are lost,
-repeated or delayed.
+**These rules are proved of a whole cluster,** in src/safety.stet. They hold for every cluster size
+and every run of the replicas' real rules, whichever replicas crash and restart, and whichever
+packets are lost, repeated or delayed.
 - A read or a conditional change reflects every update to its record that was acknowledged before it
   began.
 - Recovery keeps every acknowledged update. From the view that acknowledged it on, no replica's log
@@ -144,7 +182,7 @@ repeated or delayed.
 - The replicas of one view agree on each record's order. Nothing is in it twice, and nothing is in
   it that a sender didn't send for that record.
 
-**Proved of each node:**
+**These are proved of each sender and replica:**
 - A sender never offers a read, a profile or a conditional change on the quick path, and never
   counts one as quick. What may go that way is answered with a bare receipt, whatever is stored.
 - An update gets a quick receipt exactly when its sender has heard, within one view, that a large
@@ -164,14 +202,15 @@ repeated or delayed.
   has reported for a later view it stores nothing more for an earlier one.
 - A leader that restarts moves on to the next view, even if it was still gathering reports.
 
-**Where those proofs stop.** They take it that a replica keeps its state through a crash, that the
+**Those proofs have limits.** They take it that a replica keeps its state through a crash, that the
 network doesn't forge or alter a packet, and that no sender crashes or reuses an id. The simulator
-is written that way, but that's only tested. Senders aren't part of the cluster's proof, which
-counts an operation as acknowledged once the replicas have sent the replies that a sender is proved
-to need. The proofs say that no answer is wrong, and not that one is ever given, or that nothing
-panics.
+is written that way, but that's only tested. One wiped disk and a leader crash could lose an
+acknowledged update, and an update that reused an id would get a receipt and be dropped. Senders
+aren't part of the cluster's proof, which counts an operation as acknowledged once the replicas have
+sent the replies that a sender is proved to need. The proofs say that no answer is wrong, and not
+that one is ever given, or that nothing panics.
 
-**Checked in every run,** by an audit of each recovery and of the final order:
+**These are checked in every run,** by an audit of each recovery and of the final order:
 - Nothing that was answered is lost, repeated or on the wrong record.
 - Nothing is put behind an operation on its record that was sent after its answer. Operations that
   overlap may go in either order, whichever was sent first.
@@ -184,7 +223,7 @@ with the right calls and orders, and that the summary prints the findings, is te
 run on purpose. The audit also finds a profile that shows an earlier state than one taken before it,
 which is only tested.
 
-**Only tested:**
+**These are only tested:**
 - Every operation is answered once the faults are mended, or while a majority is up on a network
   that's only slow.
 - An update is quick when it can be.
@@ -192,24 +231,31 @@ which is only tested.
   at most. So it does while excused replicas come back, if the majority doesn't need them.
 - A profile takes 20 ms, and no place in a field.
 - A record's memory grows in step with its notes and reads.
-- What a slow replica, a leader that hears late or an idle outage adds to a run's cost. The tests
-  count packets, bytes and time, and the figures for peak memory were measured by hand.
-- When a leader is replaced, and when a run ends.
-- The simulated network, scenario files, the random mix, and the printed timeline with its sorting
-  of a profile's fields.
+- A slow replica, a leader that hears late or an idle outage adds only so much to a run's cost. The
+  tests count packets, bytes and time, and the figures for peak memory were measured by hand.
+- A leader is replaced, and a run ends, when it should.
+- The simulated network, the scenario files and the random mix work as they're described here. The
+  printed timeline tells what happened, and sorts a profile's fields.
 
 The tests play over two thousand storms of crashes, splits, loss, delay and repeats, and a separate
 model searches for an order that explains every answer.
 
 ## Where things are
 
-The nodes' rules use no clock or network: src/sender.stet, src/replica.stet, src/profiles.stet and
-src/view_change.stet, built on src/excusing.stet, src/quorum.stet, src/record.stet, src/progress.stet, src/cuts.stet,
-src/waits.stet, src/pacing.stet and src/recovery.stet. src/simulator.stet drives them over
-src/network.stet, and src/audit.stet and src/moments.stet check what they did. src/answers.stet
-keeps a leader's answers for requests that are repeated, and src/notes.stet lets answers share their
-notes. The scripts in slow/ are too slow for every run of the tests.
+The rules of senders and replicas use no clock or network. A sender's are in src/sender.stet, with
+all its timing, and src/excusing.stet says whom it waits for. A replica's are in src/replica.stet,
+src/profiles.stet and src/view_change.stet. They're built on src/quorum.stet, src/record.stet,
+src/progress.stet, src/cuts.stet, src/waits.stet, src/pacing.stet and src/recovery.stet.
+src/answers.stet keeps a leader's answers for requests that are repeated, and src/notes.stet lets
+answers share their notes. src/simulator.stet drives them all over src/network.stet, and
+src/audit.stet and src/moments.stet check what they did.
 
 src/promises.stet says what one step of a replica may do, in `can_become`, and the replica's code is
 proved to keep to it. src/safety.stet proves the cluster's rules from that alone, with its lemmas in
 src/proofs/. So a change to the code that keeps `can_become` needs no change to those proofs.
+
+A module's tests are beside it. Tests of whole runs are in src/ too, grouped by subject in
+paths.tests, leaders.tests, profiles.tests, excusing.tests, lag.tests, ending.tests, memory.tests,
+idle.tests and storm.tests. Shared helpers are in helpers.tests and playing.tests. `stet prove`
+proves the claims, and `stet test --scripts` runs the tests and the scripts in test/. The scripts in
+slow/ are too slow for that, so run them by hand.

@@ -25,6 +25,21 @@ pub fn expect_refusal(script: Str, message: Str) {
   })
 }
 
+const readme: Str = embed "../README.md"
+
+fn indented(text: Str) -> Text {
+  text.lines().map(line => if line.is_empty() { "\n" } else { "    {line}\n" }).join("")
+}
+
+test "README.md's first example runs as it's shown" with scenarios {
+  script = "0 note amina aphids on the beans\n20 set amina crop maize\n40 read amina notes\n"
+  with_tool(() => {
+    output = run_command("run -", input: script).stdout
+    expect readme.contains("<< END\n{indented(script)}    END\n")
+    expect readme.contains("timeline:\n\n{indented(output)}\nThe ")
+  })
+}
+
 const busy_output: Str = embed "../test/golden/busy.out"
 
 test "each read of a growing record shows the notes that it had then" with scenarios {
