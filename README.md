@@ -202,13 +202,13 @@ packets are lost, repeated or delayed.
   has reported for a later view it stores nothing more for an earlier one.
 - A leader that restarts moves on to the next view, even if it was still gathering reports.
 
-**Those proofs have limits.** They take it that a replica keeps its state through a crash, that the
-network doesn't forge or alter a packet, and that no sender crashes or reuses an id. The simulator
-is written that way, but that's only tested. One wiped disk and a leader crash could lose an
-acknowledged update, and an update that reused an id would get a receipt and be dropped. Senders
-aren't part of the cluster's proof, which counts an operation as acknowledged once the replicas have
-sent the replies that a sender is proved to need. The proofs say that no answer is wrong, and not
-that one is ever given, or that nothing panics.
+**Those proofs have limits.** They take it that a replica keeps its view, logs and arrival lists
+through a crash, that the network doesn't forge or alter a packet, and that no sender crashes or
+reuses an id. The simulator is written that way, but that's only tested. One wiped disk and a leader
+crash could lose an acknowledged update, and an update that reused an id would get a receipt and be
+dropped. Senders aren't part of the cluster's proof, which counts an operation as acknowledged once
+the replicas have sent the replies that a sender is proved to need. The proofs say that no answer is
+wrong, and not that one is ever given, or that nothing panics.
 
 **These are checked in every run,** by an audit of each recovery and of the final order:
 - Nothing that was answered is lost, repeated or on the wrong record.
