@@ -82,7 +82,6 @@ proof fn cut_stays(run: Run, id: Int, time: Int, profile: Operation, slot: Slot,
     .ends_at(slot.farmer, name, state.cut(slot, name))
 
   turn_is_possible(run, id, time)
-  prove time > 0
   spec was = run.state(id, time - 1)
   if was.active_view == state.active_view {
     prove was.is_active() and was.record(key).log.is_prefix_of(state.record(key).log)
@@ -124,7 +123,6 @@ proof fn position_was_cut(run: Run, reply: Reply, key: Key, position: Int, name:
   was_sent_before(run, reply.by, reply.at, key, log[position])
   prove log[position] == reply.operation and key == :profiles(reply.farmer())
   spec slot = Slot { farmer: reply.farmer(), position }
-  prove reply.answer is :profile(fields) and state.can_show(slot, fields)
   if state.covers(slot, name) {
     answer_was_logged(run, reply)
     cut_stays(run, reply.by, reply.at, reply.operation, slot, name)
